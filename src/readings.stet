@@ -1,0 +1,89 @@
+// Typed views of a board's payload, which stays in the board's own byte order.
+//
+// A payload is a series of readings, each of 8 bytes:
+//
+//   0  u16  channel
+//   2  u16  charge
+//   4  u32  time
+
+must not panic
+
+pub const reading_size = 8
+
+pub type ByteOrder = little | big
+
+// One pulse of light in one photomultiplier. Charge and time are in the board's own units.
+pub data Reading { channel: u16, charge: u16, time: u32 }
+
+// Borrows a payload, and decodes each reading as it's asked for.
+pub type Readings { pub readonly payload: [u8], pub readonly order: ByteOrder }
+  where payload.size % reading_size == 0
+
+// Returns none if the payload ends partway through a reading.
+pub fn Readings.from_payload(payload: [u8], order: ByteOrder) -> Readings? {
+  if payload.size % reading_size == 0 { Readings { payload, order } } else { none }
+}
+
+pub fn Readings.count(self) -> Size { @payload.size / reading_size }
+
+pub fn Readings.get(self, index: Int) -> Reading? {
+  if not 0 <= index < @count() { return none }
+  load_reading(@payload[index * reading_size..], @order)
+}
+
+pub Readings is Iterator {
+  fn next(edit self) -> Reading? {
+    if @payload.is_empty() { return none }
+    reading = load_reading(@payload, @order)
+    @payload = @payload[reading_size..]
+    reading
+  }
+}
+
+fn load_reading(bytes: [u8], order: ByteOrder) -> Reading {
+  require bytes.size >= reading_size
+
+  Reading {
+    channel: order.load16(bytes, 0),
+    charge: order.load16(bytes, 2),
+    time: order.load32(bytes, 4),
+  }
+}
+
+pub fn put_reading(edit bytes: List<u8>, reading: Reading, order: ByteOrder) {
+  order.put16(edit bytes, reading.channel)
+  order.put16(edit bytes, reading.charge)
+  order.put32(edit bytes, reading.time)
+}
+
+internal fn ByteOrder.load16(self, bytes: [u8], at: Size) -> u16 {
+  require at + 2 <= bytes.size
+
+  match self {
+    :little => bytes.load_le16(at)
+    :big => bytes.load_be16(at)
+  }
+}
+
+internal fn ByteOrder.load32(self, bytes: [u8], at: Size) -> u32 {
+  require at + 4 <= bytes.size
+
+  match self {
+    :little => bytes.load_le32(at)
+    :big => bytes.load_be32(at)
+  }
+}
+
+internal fn ByteOrder.put16(self, edit bytes: List<u8>, number: u16) {
+  match self {
+    :little => bytes.put_le16(number)
+    :big => bytes.put_be16(number)
+  }
+}
+
+internal fn ByteOrder.put32(self, edit bytes: List<u8>, number: u32) {
+  match self {
+    :little => bytes.put_le32(number)
+    :big => bytes.put_be32(number)
+  }
+}
