@@ -2,8 +2,14 @@
 
 pub module
 
+import ./src/fragment
 import ./src/readings
+import ./src/rejection
 
+// What boards send.
+pub type Fragment = fragment.Fragment
 pub type ByteOrder = readings.ByteOrder
 pub type Reading = readings.Reading
 pub type Readings = readings.Readings
+pub type ReadingIter = readings.ReadingIter
+pub type Rejection = rejection.Rejection

@@ -31,11 +31,17 @@ pub fn Readings.get(self, index: Int) -> Reading? {
   load_reading(@payload[index * reading_size..], @order)
 }
 
-pub Readings is Iterator {
+pub fn Readings.list(self) -> List<Reading> { @iter().list() }
+
+pub fn Readings.iter(self) -> ReadingIter { ReadingIter { rest: @payload, order: @order } }
+
+pub type ReadingIter { rest: [u8], order: ByteOrder }
+
+pub ReadingIter is Iterator {
   fn next(edit self) -> Reading? {
-    if @payload.is_empty() { return none }
-    reading = load_reading(@payload, @order)
-    @payload = @payload[reading_size..]
+    if @rest.size < reading_size { return none }
+    reading = load_reading(@rest, @order)
+    @rest = @rest[reading_size..]
     reading
   }
 }
