@@ -1,0 +1,121 @@
+// An event's record, which is one block of bytes. It has four sections, and each of them, like each
+// payload, is padded with zeros to a multiple of 16 bytes. Only the payloads can be big-endian.
+//
+//   header      0  "EVR1"
+//               4  u32  how many boards there are
+//               8  u64  the event's number
+//              16  u64  the size of the whole record
+//   bitmap         a u64 for each 64 boards. Bit b % 64 of word b / 64 is set if board b is missing
+//   directory      16 bytes for each board, in the order of their numbers:
+//               0  u64  its payload's offset from the start of the record, or 0 if it was silent
+//               8  u32  how many readings it sent
+//              12  u32  0 if it was silent, 1 if it's little-endian and 2 if it's big-endian
+//   payloads       as the boards sent them, in the order that they arrived
+
+part draft
+
+import ./readings { ByteOrder, Readings, reading_size }
+
+const magic = "EVR1"
+const alignment = 16
+const header_size = 32
+const entry_size = 16
+
+// A fragment has 16 bits for its board's number.
+pub const max_boards = 1 << 16
+
+pub type BoardCount = Int where 1 <= it <= max_boards
+
+// A finished record, whose bytes are ready to be saved or sent.
+pub type Record { pub readonly bytes: List<u8>, board_count: BoardCount }
+
+// Reads a record where it lies.
+pub type RecordView { pub readonly bytes: [u8], pub readonly board_count: BoardCount }
+
+// A board is silent if no fragment of its landed in the event, and dark if it reported that it saw
+// no light. One that's lit has at least one reading.
+pub type Readout = silent | dark | lit(Readings)
+
+pub fn Record.view(self) -> RecordView { RecordView { bytes: @bytes, board_count: @board_count } }
+
+pub fn RecordView.event(self) -> u64 { @bytes.load_le64(8) }
+
+pub fn RecordView.readout(self, board: Int) -> Readout {
+  require 0 <= board < @board_count
+
+  entry = load_entry(@bytes, @board_count, board)
+  if entry.is_silent() { return :silent }
+  if entry.count == 0 { return :dark }
+
+  payload = @bytes[Int(entry.offset)..][..entry.payload_size()]
+  order: ByteOrder = if entry.state == big_endian { :big } else { :little }
+  :lit(Readings.from_payload(payload, order) else never)
+}
+
+// Returns the bitmap of silent boards. Board b has bit b % 64 of word b / 64.
+pub fn RecordView.missing_bitmap(self) -> List<u64> {
+  List.filled_by(bitmap_words(@board_count), word => @bytes.load_le64(header_size + 8 * word))
+}
+
+// Returns the numbers of the silent boards, in order.
+pub fn RecordView.missing_boards(self) -> List<Int> {
+  var missing = List<Int>()
+  for board in 0..@board_count {
+    if @readout(board) is :silent { missing.push(board) }
+  }
+
+  missing
+}
+
+// A board's line in the directory.
+type Entry { offset: u64, count: u32, state: u32 }
+
+const silent_entry = Entry { offset: 0, count: 0, state: 0 }
+const little_endian: u32 = 1
+const big_endian: u32 = 2
+
+fn Entry.is_silent(self) -> Bool { @state == silent_entry.state }
+
+fn Entry.payload_size(self) -> Size { Int(@count) * reading_size }
+
+fn load_entry(bytes: [u8], board_count: BoardCount, board: Size) -> Entry {
+  require board < board_count, payloads_start(board_count) <= bytes.size
+
+  at = directory_start(board_count) + board * entry_size
+  Entry {
+    offset: bytes.load_le64(at),
+    count: bytes.load_le32(at + 8),
+    state: bytes.load_le32(at + 12),
+  }
+}
+
+fn store_entry(edit bytes: [u8], board_count: BoardCount, board: Size, entry: Entry) {
+  require board < board_count, payloads_start(board_count) <= bytes.size
+
+  at = directory_start(board_count) + board * entry_size
+  bytes.store_le64(at, entry.offset)
+  bytes.store_le32(at + 8, entry.count)
+  bytes.store_le32(at + 12, entry.state)
+}
+
+// Returns the word of the bitmap for up to 64 boards.
+fn missing_word(entries: [Entry]) -> u64 {
+  require entries.size <= 64
+
+  var word = u64(0)
+  for bit, entry in entries {
+    if entry.is_silent() { word |= u64(1) << bit }
+  }
+
+  word
+}
+
+fn bitmap_words(board_count: BoardCount) -> Size { board_count.ceil_div(64) }
+
+fn directory_start(board_count: BoardCount) -> Size {
+  header_size + (8 * bitmap_words(board_count)).round_up(alignment)
+}
+
+fn payloads_start(board_count: BoardCount) -> Size {
+  directory_start(board_count) + board_count * entry_size
+}

@@ -1,0 +1,69 @@
+import ./readings { Reading }
+
+fn readings_of(payload: [u8], order: ByteOrder) -> Readings {
+  Readings.from_payload(payload, order) else panic("a test's payload has whole readings")
+}
+
+// Board 3 arrives first, and then 1 and 0. Board 1 is dark, and board 2 is silent.
+fn sample_record() -> Record {
+  var draft = Draft.new(0x0102, 4, 0)
+  draft.add(3, readings_of([0, 1, 0, 2, 0, 0, 0, 3], :big))
+  draft.add(1, readings_of([], :big))
+  draft.add(0, readings_of([4, 0, 5, 0, 6, 0, 0, 0], :little))
+  draft.finish()
+}
+
+test "the format, worked by hand" {
+  rows: List<List<u8>> = [
+    ['E', 'V', 'R', '1', 4, 0, 0, 0, 2, 1, 0, 0, 0, 0, 0, 0],  // The header
+    [144, 0, 0, 0, 0, 0, 0, 0, 0, 0, 0, 0, 0, 0, 0, 0],
+    [0b0100, 0, 0, 0, 0, 0, 0, 0, 0, 0, 0, 0, 0, 0, 0, 0],  // The bitmap
+    [128, 0, 0, 0, 0, 0, 0, 0, 1, 0, 0, 0, 1, 0, 0, 0],     // The directory
+    [128, 0, 0, 0, 0, 0, 0, 0, 0, 0, 0, 0, 2, 0, 0, 0],
+    [0, 0, 0, 0, 0, 0, 0, 0, 0, 0, 0, 0, 0, 0, 0, 0],
+    [112, 0, 0, 0, 0, 0, 0, 0, 1, 0, 0, 0, 2, 0, 0, 0],
+    [0, 1, 0, 2, 0, 0, 0, 3, 0, 0, 0, 0, 0, 0, 0, 0],  // The payloads
+    [4, 0, 5, 0, 6, 0, 0, 0, 0, 0, 0, 0, 0, 0, 0, 0],
+  ]
+
+  expect sample_record().bytes == rows.flatten()
+}
+
+test "silent, dark and lit boards all read differently" {
+  record = sample_record()
+  view = record.view()
+  expect view.event() == 0x0102 and view.board_count == 4
+  expect view.readout(0) is :lit(first)
+    and first.list() == [Reading { channel: 4, charge: 5, time: 6 }]
+  expect view.readout(1) is :dark
+  expect view.readout(2) is :silent
+  expect view.readout(3) is :lit(last)
+    and last.list() == [Reading { channel: 1, charge: 2, time: 3 }]
+  expect view.missing_bitmap() == [0b0100] and view.missing_boards() == [2]
+}
+
+test "the bitmap at the edges of its words" {
+  board_count = each(1, 63, 64, 65, 128, 129, max_boards)
+  silent = each(0, board_count / 2, board_count - 1)
+  var draft = Draft.new(0, board_count, 0)
+  for board in 0..board_count {
+    if board != silent { draft.add(u16(board), readings_of([], :little)) }
+  }
+
+  var expected = List.filled((board_count + 63) / 64, u64(0))
+  expected[silent / 64] = u64(1) << (silent % 64)
+  record = draft.finish()
+  expect record.view().missing_bitmap() == expected
+  expect record.view().missing_boards() == [silent]
+  expect record.bytes.size % 16 == 0
+}
+
+test "the fullest record exactly fills the room that's reserved" (first: u8, others: List<u8>) {
+  counts = [u32(first)] + others.map(count => u32(count))
+  var draft = Draft.new(0, counts.size, 0)
+  for board, count in counts {
+    draft.add(u16(board), readings_of(List.filled(8 * Int(count), u8(7)), :big))
+  }
+
+  expect draft.finish().bytes.size == largest_record(counts)
+}
