@@ -21,3 +21,4 @@ pub type Rejection = rejection.Rejection
 pub type Record = record.Record
 pub type RecordView = record.RecordView
 pub type Readout = record.Readout
+pub type Damage = record.Damage

@@ -12,7 +12,7 @@
 //              12  u32  0 if it was silent, 1 if it's little-endian and 2 if it's big-endian
 //   payloads       as the boards sent them, in the order that they arrived
 
-part draft
+part draft, loading
 
 import ./readings { ByteOrder, Readings, reading_size }
 

@@ -67,3 +67,48 @@ test "the fullest record exactly fills the room that's reserved" (first: u8, oth
 
   expect draft.finish().bytes.size == largest_record(counts)
 }
+
+test "records that were saved one after another are read back in turn" {
+  first = sample_record().bytes
+  second = Draft.new(9, 70, 0).finish().bytes
+  saved = first + second
+
+  (view, rest) = RecordView.parse(saved)
+  expect view.bytes == first and view.readout(1) is :dark and view.readout(2) is :silent
+  (next, left_over) = RecordView.parse(rest)
+  expect next.event() == 9 and next.missing_bitmap() == [u64.max_value(), 0b11_1111]
+  expect left_over.is_empty()
+}
+
+test "a record that's cut short anywhere is refused" {
+  bytes = sample_record().bytes
+  for size in 0..bytes.size { expect RecordView.parse(bytes[..size]) fails :truncated }
+}
+
+fn damage_from_setting(at: Size, byte: u8) -> Damage? {
+  var bytes = sample_record().bytes.list()
+  bytes[at] = byte
+  _ = RecordView.parse(bytes) catch damage { return damage }
+  none
+}
+
+test damage_from_setting {
+  3, '2'  => :not_a_record
+  4, 0    => :bad_header  // There are no boards.
+  4, 200  => :bad_header  // The directory wouldn't fit.
+  7, 1    => :bad_header
+  23, 255 => :bad_header
+  16, 160 => :truncated
+  16, 128 => :bad_directory
+  48, 112 => :bad_directory  // Board 0 has board 3's payload.
+  48, 136 => :bad_directory  // It isn't aligned.
+  48, 0   => :bad_directory  // It's in the header.
+  55, 255 => :bad_directory
+  56, 0   => :bad_directory  // A lit board would be dark.
+  60, 3   => :bad_directory
+  76, 0   => :bad_directory  // A dark board would be silent.
+  92, 1   => :bad_directory  // A silent board would be dark.
+  32, 0   => :bad_bitmap
+  32, 6   => :bad_bitmap
+  32, 20  => :bad_bitmap  // It names a board that doesn't exist.
+}
