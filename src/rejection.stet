@@ -1,6 +1,15 @@
 // Every reason for which a fragment can be turned away.
 
-pub type Rejection = no_byte_order_mark | truncated | trailing_bytes
+pub type Rejection =
+  | no_byte_order_mark
+  | truncated
+  | trailing_bytes
+  | unknown_board
+  | counter_too_wide
+  | too_many_readings
+  | no_open_event
+  | ambiguous(u64, u64)  // These are the two oldest open events that it could belong to.
+  | duplicate(u64)
 
 Rejection is Shown {
   fn text(self) -> Text {
@@ -8,6 +17,12 @@ Rejection is Shown {
       :no_byte_order_mark => "the fragment doesn't begin with a byte order mark"
       :truncated => "the fragment is cut short"
       :trailing_bytes => "the fragment is longer than its header says"
+      :unknown_board => "the detector has no such board"
+      :counter_too_wide => "the counter doesn't fit in the board's counter_bits"
+      :too_many_readings => "the fragment has more than the board's max_readings"
+      :no_open_event => "no open event has that counter"
+      :ambiguous(first, second) => "the counter could mean event {first} or event {second}"
+      :duplicate(event) => "the board has already reported for event {event}"
     }
   }
 }
