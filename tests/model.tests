@@ -1,0 +1,149 @@
+// Compares the package with a plain model, which searches every event and keeps each fragment as
+// it was sent.
+
+import eventrecords {
+  Board, Builder, ByteOrder, Fragment, Placed, Reading, Record, RecordView, Rejection,
+}
+import random { Rng }
+
+data Sent { board: u16, counter: u32, order: ByteOrder, readings: List<Reading> }
+data ModelEvent { number: u64, fragments: List<Sent> = [] }
+data Model { boards: List<Board>, events: List<ModelEvent> = [] }
+type Outcome = placed(Placed) | rejected(Rejection)
+
+fn Model.add(edit self, sent: Sent) -> Outcome {
+  board = @boards.get(sent.board) else return :rejected(:unknown_board)
+  lap = u64(2).pow(board.counter_bits)
+  if sent.counter >= lap { return :rejected(:counter_too_wide) }
+  if sent.readings.size > board.max_readings { return :rejected(:too_many_readings) }
+
+  meanings = @events.map(event => event.number).filter(number => number % lap == sent.counter)
+  if meanings.is_empty() { return :rejected(:no_open_event) }
+  if meanings.size > 1 { return :rejected(:ambiguous(meanings[0], meanings[1])) }
+
+  edit meant = @events.first_where(event => event.number == meanings[0]) else never
+  if meant.fragments.any(other => other.board == sent.board) {
+    return :rejected(:duplicate(meant.number))
+  }
+
+  meant.fragments.push(sent)
+  :placed(Placed { event: meant.number, is_complete: meant.fragments.size == @boards.size })
+}
+
+fn Sent.bytes(self) -> List<u8> { Fragment.encode(@board, @counter, @order, @readings) }
+
+fn outcome_of(edit builder: Builder, sent: Sent) -> Outcome {
+  :placed(builder.add(sent.bytes()) catch reason { return :rejected(reason) })
+}
+
+fn expect_same(record: Record, event: ModelEvent, board_count: Size) {
+  (parsed, rest) = RecordView.parse(record.bytes)
+  expect rest.is_empty() and record.bytes.size % 16 == 0
+  for view in [record.view(), parsed] {
+    expect view.event() == event.number and view.board_count == board_count
+    for board in 0..board_count {
+      fragment = event.fragments.first_where(sent => sent.board == board)
+      expect ((view.missing_bitmap()[0] >> board) & 1 == 1) == (fragment is none)
+      expect match view.readout(board) {
+        :silent => fragment is none
+        :dark => fragment is some(sent) and sent.readings.is_empty()
+        :lit(readings) => fragment is some(sent)
+          and not sent.readings.is_empty()
+          and readings.list() == sent.readings
+          and readings.order == sent.order
+          and readings.payload == sent.bytes()[12..]
+      }
+    }
+  }
+}
+
+// Most fragments are for a recent event, and suit their board.
+fn any_fragment(edit rng: Rng, boards: [Board], newest: u64) -> Sent {
+  number = rng.below(boards.size)
+  lap = u64(2).pow(if rng.chance(0.05) { 32 } else { boards[number].counter_bits })
+  Sent {
+    board: u16(if rng.chance(0.05) { boards.size } else { number }),
+    counter: u32((newest - u64(rng.below(4))) % lap),
+    order: if rng.chance(0.5) { :big } else { :little },
+    readings: List.filled_by(rng.below(4), _ => Reading {
+      channel: u16.wrap(rng.next()),
+      charge: u16.wrap(rng.next()),
+      time: u32.wrap(rng.next()),
+    }),
+  }
+}
+
+// The long jumps put events a lap apart for the wide counters too.
+const widths = [1, 2, 3, 8, 12, 13, 32]
+const jumps: [u64] = [1, 1, 1, 1, 1, 2, 3, 255, 256, 4096, 8192, 1 << 32]
+
+test "the builder agrees with the model" (seed: u64) {
+  var rng = random.new(seed)
+  boards = List.filled_by(1 + rng.below(4), _ => Board {
+    counter_bits: widths[rng.below(widths.size)],
+    max_readings: u32(rng.below(6)),
+  })
+
+  var builder = Builder.new(boards), model = Model { boards }, newest = u64(10)
+  for _ in 0..200 {
+    match rng.below(8) {
+      0 => {
+        newest += jumps[rng.below(jumps.size)]
+        builder.open(newest)
+        model.events.push(ModelEvent { number: newest })
+      }
+      1 if not model.events.is_empty() => {
+        event = model.events.remove(rng.below(model.events.size))
+        record = try builder.finish(event.number)
+        expect_same(record, event, boards.size)
+        expect record.bytes.size <= builder.block_size
+      }
+      else => {
+        sent = any_fragment(edit rng, boards, newest)
+        expect outcome_of(edit builder, sent) == model.add(sent)
+      }
+    }
+
+    expect builder.open_events == model.events.map(event => event.number)
+  }
+
+  for event in model.events {
+    expect_same(try builder.finish(event.number), event, boards.size)
+  }
+}
+
+// This doesn't use the matching rule. Each fragment carries its true event in its reading's time.
+test "no event gets another's light, however its fragments are shuffled and repeated" (seed: u64) {
+  var rng = random.new(seed)
+  boards = [3, 4, 5, 8].map(counter_bits => Board { counter_bits, max_readings: 1 })
+  events = List.filled_by(1 + rng.below(40), index => u64(250 + index))
+  var builder = Builder.new(boards), traffic = List<Sent>()
+  for event in events {
+    builder.open(event)
+    for number, board in boards {
+      sent = Sent {
+        board: u16(number),
+        counter: board.counter_for(event),
+        order: ByteOrder.all[number % 2],
+        readings: [Reading { channel: u16(number), charge: 1, time: u32(event) }],
+      }
+
+      traffic.grow_by(1 + rng.below(2), sent)
+    }
+  }
+
+  rng.shuffle(edit traffic)
+  for sent in traffic { _ = outcome_of(edit builder, sent) }
+
+  for event in events {
+    record = try builder.finish(event)
+    for number, board in boards {
+      expect match record.view().readout(number) {
+        :lit(readings) =>
+          readings.list() == [Reading { channel: u16(number), charge: 1, time: u32(event) }]
+        :silent => events.size > 1 << board.counter_bits
+        :dark => false
+      }
+    }
+  }
+}
