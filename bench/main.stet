@@ -60,6 +60,7 @@ fn Load.assemble<E>(self, batches: [List<List<u8>>], consume: fn(Record) -> Int 
         placed = builder.add(bytes)
         if placed.is_complete and builder.finish(placed.event) is some(record) {
           total += consume(record)
+          builder.recycle(record)
         }
       }
     }

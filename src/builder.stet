@@ -36,6 +36,7 @@ pub unique type Builder {
   // The open events, by the low bits of their numbers. Even the narrowest counter has all of those
   // bits, so every event that a fragment could mean is in one bucket, and is usually alone there.
   buckets: List<List<Draft>>,
+  spares: List<Record> = [],
 }
 
 // A board's number is its position in the list.
@@ -57,7 +58,8 @@ pub fn Builder.open(edit self, event: u64) fails OutOfOrder {
   if @last_opened is some(last_opened) and event <= last_opened { fail OutOfOrder { last_opened } }
   @last_opened = event
   @open_events.push(event)
-  @buckets[@bucket_of(event)].push(Draft.new(event, @boards.size, @block_size))
+  draft = Draft.new(event, @boards.size, @block_size, @spares.pop())
+  @buckets[@bucket_of(event)].push(draft)
 }
 
 // Adds a fragment as it came from its board.
@@ -100,5 +102,9 @@ pub fn Builder.finish(edit self, event: u64) -> Record? {
   @open_events.remove(@open_events.partition_point(other => other < event))
   draft.finish()
 }
+
+// Lets a later event use a record's memory. That's optional, but a large block is slow to get from
+// the operating system.
+pub fn Builder.recycle(edit self, take record: Record) { @spares.push(record) }
 
 fn Builder.bucket_of(self, number: u64) -> Size { Int(number & u64(@buckets.size - 1)) }

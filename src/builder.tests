@@ -85,3 +85,15 @@ test "the widest counter wraps too, at the highest event numbers" {
   record = try builder.finish(last)
   expect record.view().event() == last
 }
+
+test "a recycled record leaves nothing of its event behind" {
+  var builder = builder_with([3]), fresh = builder_with([4])
+  for board in [narrow, wide] { _ = builder.send(board, 3, count: 2) }
+  record = try builder.finish(3)
+  builder.recycle(record)
+  builder.open(4)
+  expect builder.spares.is_empty()
+
+  expect builder.send(wide, 4) == fresh.send(wide, 4)
+  expect (try builder.finish(4)).bytes == (try fresh.finish(4)).bytes
+}

@@ -19,9 +19,20 @@ pub fn largest_record(max_readings: [u32]) -> Size {
   size
 }
 
-// All of the capacity is reserved now, since a block that grew would copy its payloads again.
-pub fn Draft.new(event: u64, board_count: BoardCount, capacity: Size) -> Draft {
-  var block = List<u8>()
+// All of the capacity is reserved now, since a block that grew would copy its payloads again. If
+// there's a spare record, its memory is used.
+pub fn Draft.new(
+  event: u64,
+  board_count: BoardCount,
+  capacity: Size,
+  take spare: Record? = none,
+) -> Draft {
+  var block = match take spare {
+    some(record) => record.bytes
+    none => List<u8>()
+  }
+
+  block.clear()
   block.reserve_exact(capacity)
   block.grow_to(payloads_start(board_count), 0)
   Draft {

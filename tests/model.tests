@@ -97,6 +97,7 @@ test "the builder agrees with the model" (seed: u64) {
         record = try builder.finish(event.number)
         expect_same(record, event, boards.size)
         expect record.bytes.size <= builder.block_size
+        if rng.chance(0.5) { builder.recycle(record) }
       }
       else => {
         sent = any_fragment(edit rng, boards, newest)
