@@ -9,6 +9,21 @@ pub type Draft {
   entries: List<Entry>,
   pub readonly missing_count: Size,
 } where 1 <= entries.size <= max_boards
+  claim @missing_count == @entries.count(entry => entry.is_silent())
+  claim @block.size >= payloads_start(@entries.size) and @block.size % 16 == 0
+  claim every entry in @entries {
+    entry.fits(@block.size)
+      and entry.offset % 16 == 0
+      and (entry.is_silent() or entry.offset >= payloads_start(@entries.size))
+  }
+
+// The payload that a board sent, and its byte order.
+pub spec fn Draft.sent(self, board: Int) -> ([u8], ByteOrder)? {
+  entry = try @entries.get(board)
+  if entry.state == 0 { return none }
+  order: ByteOrder = if entry.state == 2 { :big } else { :little }
+  (@block[Int(entry.offset)..Int(entry.offset) + 8 * entry.count], order)
+}
 
 // Returns the size of a record in which each board has sent as many readings as it can.
 pub fn largest_record(max_readings: [u32]) -> Size {
@@ -27,6 +42,9 @@ pub fn Draft.new(
   capacity: Size,
   take spare: Record? = none,
 ) -> Draft {
+  claim result.event == event and result.board_count() == board_count
+  claim every board in 0..board_count { result.sent(board) is none }
+
   var block = match take spare {
     some(record) => record.bytes
     none => List<u8>()
@@ -54,6 +72,12 @@ pub fn Draft.is_missing(self, board: u16) -> Bool {
 pub fn Draft.add(edit self, board: u16, readings: Readings) {
   require board < @board_count(), @is_missing(board), readings.count() <= u32.max_value()
 
+  claim @event == old @event and @board_count() == (old self).board_count()
+  claim @sent(board) == (readings.payload, readings.order)
+  claim every other in 0..@board_count() {
+    other == board or @sent(other) == (old self).sent(other)
+  }
+
   state = if readings.order is :big { big_endian } else { little_endian }
   @entries[board] = Entry { offset: u64(@block.size), count: u32(readings.count()), state }
   @missing_count -= 1
@@ -62,16 +86,65 @@ pub fn Draft.add(edit self, board: u16, readings: Readings) {
 }
 
 pub fn Draft.finish(take self) -> Record {
-  board_count = @board_count()
-  var bytes = take @block
-  bytes[..4].copy_from(magic)
-  bytes.store_le32(4, u32(board_count))
-  bytes.store_le64(8, @event)
-  bytes.store_le64(16, u64(bytes.size))
-  for word, group in @entries.chunks(64) {
-    bytes.store_le64(header_size + 8 * word, missing_word(group))
+  claim result.view().event() == @event and result.view().board_count == @board_count()
+  claim result.bytes.size % 16 == 0
+  claim every board in 0..@board_count() {
+    load_entry(result.bytes, @board_count(), board).offset % 16 == 0
   }
 
-  for board, entry in @entries { store_entry(edit bytes, board_count, board, entry) }
+  claim every board in 0..@board_count() {
+    is_marked_missing(result.bytes, board) == (@sent(board) is none)
+  }
+
+  claim every board in 0..@board_count() {
+    match result.view().readout(board) {
+      :silent => @sent(board) is none
+      :dark => @sent(board) is some((payload, _)) and payload.size == 0
+      :lit(readings) => readings.count() > 0 and @sent(board) == (readings.payload, readings.order)
+    }
+  }
+
+  board_count = @board_count()
+  Draft { event, block, entries, .. } = take self
+  spec unfinished = block
+  var bytes = block
+  bytes[..4].copy_from(magic)
+  bytes.store_le32(4, u32(board_count))
+  bytes.store_le64(8, event)
+  bytes.store_le64(16, u64(bytes.size))
+  store_bitmap(edit bytes, entries)
+
+  spec before = bytes
+  for board, entry in entries {
+    invariant bytes.size == before.size
+    invariant bytes[..directory_start(board_count)] == before[..directory_start(board_count)]
+    invariant bytes[payloads_start(board_count)..] == before[payloads_start(board_count)..]
+    invariant every done in 0..board { load_entry(bytes, board_count, done) == entries[done] }
+
+    store_entry(edit bytes, board_count, board, entry)
+  }
+
+  prove bytes[payloads_start(board_count)..] == unfinished[payloads_start(board_count)..]
   Record { bytes, board_count }
+}
+
+fn store_bitmap(edit bytes: [u8], entries: [Entry]) {
+  require 1 <= entries.size <= max_boards, payloads_start(entries.size) <= bytes.size
+
+  spec payloads = payloads_start(entries.size)
+
+  claim every board, entry in entries { is_marked_missing(bytes, board) == entry.is_silent() }
+  claim bytes[..header_size] == (old bytes)[..header_size]
+  claim bytes[payloads..] == (old bytes)[payloads..]
+
+  for word in 0..bitmap_words(entries.size) {
+    invariant bytes[..header_size] == (old bytes)[..header_size]
+    invariant bytes[payloads..] == (old bytes)[payloads..]
+    invariant every board in 0..min(64 * word, entries.size) {
+      is_marked_missing(bytes, board) == entries[board].is_silent()
+    }
+
+    group = entries[64 * word..min(64 * word + 64, entries.size)]
+    bytes.store_le64(header_size + 8 * word, missing_word(group))
+  }
 }

@@ -14,6 +14,8 @@
 
 part draft, loading
 
+must not panic
+
 import ./readings { ByteOrder, Readings, reading_size }
 
 const magic = "EVR1"
@@ -28,9 +30,16 @@ pub type BoardCount = Int where 1 <= it <= max_boards
 
 // A finished record, whose bytes are ready to be saved or sent.
 pub type Record { pub readonly bytes: List<u8>, board_count: BoardCount }
+  claim is_readable(@bytes, @board_count)
 
 // Reads a record where it lies.
 pub type RecordView { pub readonly bytes: [u8], pub readonly board_count: BoardCount }
+  claim is_readable(@bytes, @board_count)
+
+spec fn is_readable(bytes: [u8], board_count: BoardCount) -> Bool {
+  payloads_start(board_count) <= bytes.size <= 1 << 48
+    and every board in 0..board_count { load_entry(bytes, board_count, board).fits(bytes.size) }
+}
 
 // A board is silent if no fragment of its landed in the event, and dark if it reported that it saw
 // no light. One that's lit has at least one reading.
@@ -54,6 +63,11 @@ pub fn RecordView.readout(self, board: Int) -> Readout {
 
 // Returns the bitmap of silent boards. Board b has bit b % 64 of word b / 64.
 pub fn RecordView.missing_bitmap(self) -> List<u64> {
+  claim result.size == (@board_count + 63) / 64
+  claim every board in 0..@board_count {
+    has_bit(result[board / 64], board % 64) == is_marked_missing(@bytes, board)
+  }
+
   List.filled_by(bitmap_words(@board_count), word => @bytes.load_le64(header_size + 8 * word))
 }
 
@@ -92,6 +106,17 @@ fn load_entry(bytes: [u8], board_count: BoardCount, board: Size) -> Entry {
 fn store_entry(edit bytes: [u8], board_count: BoardCount, board: Size, entry: Entry) {
   require board < board_count, payloads_start(board_count) <= bytes.size
 
+  spec directory = directory_start(board_count)
+  spec payloads = payloads_start(board_count)
+
+  claim load_entry(bytes, board_count, board) == entry
+  claim every other in 0..board {
+    load_entry(bytes, board_count, other) == load_entry(old bytes, board_count, other)
+  }
+
+  claim bytes[..directory] == (old bytes)[..directory]
+    and bytes[payloads..] == (old bytes)[payloads..]
+
   at = directory_start(board_count) + board * entry_size
   bytes.store_le64(at, entry.offset)
   bytes.store_le32(at + 8, entry.count)
@@ -102,12 +127,24 @@ fn store_entry(edit bytes: [u8], board_count: BoardCount, board: Size, entry: En
 fn missing_word(entries: [Entry]) -> u64 {
   require entries.size <= 64
 
+  claim every bit, entry in entries { has_bit(result, bit) == entry.is_silent() }
+
   var word = u64(0)
   for bit, entry in entries {
+    invariant every other in 0..64 {
+      has_bit(word, other) == (other < bit and entries[other].is_silent())
+    }
+
     if entry.is_silent() { word |= u64(1) << bit }
   }
 
   word
+}
+
+spec fn has_bit(word: u64, bit: Int) -> Bool { 0 <= bit < 64 and (word >> bit) & 1 == 1 }
+
+spec fn is_marked_missing(bytes: [u8], board: Int) -> Bool {
+  bytes.le64(32 + 8 * (board / 64)) is some(word) and has_bit(word, board % 64)
 }
 
 fn bitmap_words(board_count: BoardCount) -> Size { board_count.ceil_div(64) }
