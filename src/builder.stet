@@ -1,5 +1,7 @@
 // Decides which event each fragment belongs to.
 
+must not panic
+
 import ./fragment { Fragment }
 import ./record { Draft, Record, largest_record, max_boards }
 import ./rejection { Rejection }
@@ -14,7 +16,27 @@ pub type CounterBits = Int where 1 <= it <= 32
 pub data Board { counter_bits: CounterBits, max_readings: u32 }
 
 // Returns what this board's counter shows for an event.
-pub fn Board.counter_for(self, event: u64) -> u32 { u32(event & ((u64(1) << @counter_bits) - 1)) }
+pub fn Board.counter_for(self, event: u64) -> u32 {
+  claim could_mean(self, result, event)
+
+  u32(low_bits(event, @counter_bits))
+}
+
+spec fn could_mean(board: Board, counter: u32, event: u64) -> Bool {
+  event % (u64(1) << board.counter_bits) == counter
+}
+
+fn low_bits(number: u64, bits: CounterBits) -> u64 {
+  claim result == number % (u64(1) << bits)
+
+  number & ((u64(1) << bits) - 1)
+}
+
+proof fn fewer_bits_agree(number: u64, fewer: CounterBits, more: CounterBits) {
+  require fewer <= more
+
+  claim low_bits(low_bits(number, more), fewer) == low_bits(number, fewer) by bits
+}
 
 // An event is complete once every board has reported.
 pub data Placed { event: u64, is_complete: Bool }
@@ -36,30 +58,60 @@ pub unique type Builder {
   // The open events, by the low bits of their numbers. Even the narrowest counter has all of those
   // bits, so every event that a fragment could mean is in one bucket, and is usually alone there.
   buckets: List<List<Draft>>,
+  bucket_bits: CounterBits,
   spares: List<Record> = [],
 }
+  claim @buckets.size == 1 << @bucket_bits and 1 <= @boards.size <= max_boards
+  claim every board in @boards { @bucket_bits <= board.counter_bits }
+  claim every event in @open_events { @last_opened is some(last) and event <= last }
+  claim every i, event in @open_events {
+    every earlier in @open_events[..i] { earlier < event }
+  }
+
+  // Each open event has exactly one draft, which is in its own bucket.
+  claim every event in @open_events {
+    any draft in @buckets[Int(low_bits(event, @bucket_bits))] { draft.event == event }
+  }
+
+  claim every index, bucket in @buckets {
+    every at, draft in bucket {
+      low_bits(draft.event, @bucket_bits) == index
+        and @open_events.has(draft.event)
+        and draft.board_count() == @boards.size
+        and every earlier in 0..at { bucket[earlier].event < draft.event }
+    }
+  }
 
 // A board's number is its position in the list.
 pub fn Builder.new(boards: [Board]) -> Builder {
   require 1 <= boards.size <= max_boards
 
-  var bucket_bits = max_bucket_bits
-  for board in boards { bucket_bits = min(bucket_bits, board.counter_bits) }
+  claim result.open_events.is_empty() and result.boards == boards
 
+  narrowest = boards.min_by(board => board.counter_bits) else never
+  bucket_bits = min(narrowest.counter_bits, max_bucket_bits)
   Builder {
     boards,
     block_size: largest_record(boards.map(board => board.max_readings)),
     buckets: List.filled_by(1 << bucket_bits, _ => List<Draft>()),
+    bucket_bits,
   }
 }
 
 // Numbers may be skipped, but they have to rise, so that no event gets two records.
 pub fn Builder.open(edit self, event: u64) fails OutOfOrder {
+  claim fails == (old @last_opened is some(last) and event <= last)
+  claim if succeeds {
+    @open_events == old @open_events + [event]
+  } else {
+    identical(self, old self)
+  }
+
   if @last_opened is some(last_opened) and event <= last_opened { fail OutOfOrder { last_opened } }
-  @last_opened = event
-  @open_events.push(event)
   draft = Draft.new(event, @boards.size, @block_size, @spares.pop())
   @buckets[@bucket_of(event)].push(draft)
+  @open_events.push(event)
+  @last_opened = event
 }
 
 // Adds a fragment as it came from its board.
@@ -69,6 +121,37 @@ pub fn Builder.add(edit self, bytes: [u8]) -> Placed fails Rejection {
 
 // Adds a fragment whose header has already been read.
 pub fn Builder.place(edit self, fragment: Fragment) -> Placed fails Rejection {
+  claim if fails { identical(self, old self) }
+  claim @open_events == old @open_events
+
+  // It's never a guess: the event that it's placed in is the only open one that it could mean.
+  claim if succeeds {
+    @open_events.has(result.event) and every event in @open_events {
+      could_mean(@boards[fragment.board], fragment.counter, event) == (event == result.event)
+    }
+  }
+
+  // It lands in that event, and no other event changes.
+  claim if succeeds {
+    every index, bucket in old @buckets {
+      @buckets[index].size == bucket.size and every at, before in bucket {
+        if before.event == result.event {
+          gained_only(fragment, before, @buckets[index][at])
+        } else {
+          identical(@buckets[index][at], before)
+        }
+      }
+    }
+  }
+
+  prove every event in @open_events {
+    if @boards.get(fragment.board) is some(sender) and could_mean(sender, fragment.counter, event) {
+      @bucket_of(event) == @bucket_of(fragment.counter)
+    }
+  } by {
+    fewer_bits_agree(event, @bucket_bits, @boards[fragment.board].counter_bits)
+  }
+
   board = @boards.get(fragment.board) else fail :unknown_board
   if board.counter_for(fragment.counter) != fragment.counter { fail :counter_too_wide }
   if fragment.readings.count() > board.max_readings { fail :too_many_readings }
@@ -81,11 +164,29 @@ pub fn Builder.place(edit self, fragment: Fragment) -> Placed fails Rejection {
   Placed { event: draft.event, is_complete: draft.missing_count == 0 }
 }
 
+spec fn gained_only(fragment: Fragment, before: Draft, after: Draft) -> Bool {
+  before.sent(fragment.board) is none
+    and after.sent(fragment.board) == (fragment.readings.payload, fragment.readings.order)
+    and every board in 0..before.board_count() {
+      board == fragment.board or after.sent(board) == before.sent(board)
+    }
+}
+
 // An event counts even if the board has already reported for it, since this fragment could be a
 // repeat of that one.
 fn find_only_match(drafts: [Draft], board: Board, counter: u32) -> Size fails Rejection {
+  claim if succeeds {
+    result < drafts.size
+      and every at, draft in drafts { could_mean(board, counter, draft.event) == (at == result) }
+  }
+
   var found: Size? = none
   for at, draft in drafts {
+    invariant if found is some(earlier) { earlier < at }
+    invariant every done in 0..at {
+      could_mean(board, counter, drafts[done].event) == (found == done)
+    }
+
     if board.counter_for(draft.event) != counter { continue }
     if found is some(earlier) { fail :ambiguous(drafts[earlier].event, draft.event) }
     found = at
@@ -97,6 +198,13 @@ fn find_only_match(drafts: [Draft], board: Board, counter: u32) -> Size fails Re
 // Closes an event and returns its record, in which any board that hasn't reported is silent.
 // Returns none if the event isn't open.
 pub fn Builder.finish(edit self, event: u64) -> Record? {
+  claim (result is not none) == (old @open_events).has(event)
+  claim every other: u64 {
+    @open_events.has(other) == ((old @open_events).has(other) and other != event)
+  }
+
+  claim if result is some(record) { record.view().event() == event }
+
   edit bucket = @buckets[@bucket_of(event)]
   draft = bucket.remove(try bucket.find_where(each => each.event == event))
   @open_events.remove(@open_events.partition_point(other => other < event))
@@ -107,4 +215,4 @@ pub fn Builder.finish(edit self, event: u64) -> Record? {
 // the operating system.
 pub fn Builder.recycle(edit self, take record: Record) { @spares.push(record) }
 
-fn Builder.bucket_of(self, number: u64) -> Size { Int(number & u64(@buckets.size - 1)) }
+fn Builder.bucket_of(self, number: u64) -> Size { Int(low_bits(number, @bucket_bits)) }
