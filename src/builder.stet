@@ -3,6 +3,7 @@
 must not panic
 
 import ./fragment { Fragment }
+import ./readings { ByteOrder }
 import ./record { Draft, Record, largest_record, max_boards }
 import ./rejection { Rejection }
 
@@ -62,6 +63,7 @@ pub unique type Builder {
   spares: List<Record> = [],
 }
   claim @buckets.size == 1 << @bucket_bits and 1 <= @boards.size <= max_boards
+  claim every method { @boards == old @boards }
   claim every board in @boards { @bucket_bits <= board.counter_bits }
   claim every event in @open_events { @last_opened is some(last) and event <= last }
   claim every i, event in @open_events {
@@ -81,6 +83,15 @@ pub unique type Builder {
         and every earlier in 0..at { bucket[earlier].event < draft.event }
     }
   }
+
+// The payload that an open event has from a board, and its byte order.
+spec fn Builder.sent(self, event: u64, board: Int) -> ([u8], ByteOrder)? {
+  (try @draft(event)).sent(board)
+}
+
+spec fn Builder.draft(self, event: u64) -> Draft? {
+  @buckets[@bucket_of(event)].first_where(draft => draft.event == event)
+}
 
 // A board's number is its position in the list.
 pub fn Builder.new(boards: [Board]) -> Builder {
@@ -107,6 +118,12 @@ pub fn Builder.open(edit self, event: u64) fails OutOfOrder {
     identical(self, old self)
   }
 
+  claim if succeeds {
+    every board in 0..@boards.size { @sent(event, board) is none }
+  }
+
+  claim every other in old @open_events { identical(@draft(other), (old self).draft(other)) }
+
   if @last_opened is some(last_opened) and event <= last_opened { fail OutOfOrder { last_opened } }
   draft = Draft.new(event, @boards.size, @block_size, @spares.pop())
   @buckets[@bucket_of(event)].push(draft)
@@ -131,17 +148,25 @@ pub fn Builder.place(edit self, fragment: Fragment) -> Placed fails Rejection {
     }
   }
 
-  // It lands in that event, and no other event changes.
+  // It fills an empty place in that event, and nothing else changes.
   claim if succeeds {
-    every index, bucket in old @buckets {
-      @buckets[index].size == bucket.size and every at, before in bucket {
-        if before.event == result.event {
-          gained_only(fragment, before, @buckets[index][at])
-        } else {
-          identical(@buckets[index][at], before)
-        }
+    (old self).sent(result.event, fragment.board) is none
+      and @sent(result.event, fragment.board)
+        == (fragment.readings.payload, fragment.readings.order)
+  }
+
+  claim if succeeds {
+    every event in @open_events {
+      every number in 0..@boards.size {
+        (event == result.event and number == fragment.board)
+          or @sent(event, number) == (old self).sent(event, number)
       }
     }
+  }
+
+  // A good fragment is never turned away.
+  claim every event in @open_events {
+    if (old self).belongs_in(event, fragment) { succeeds }
   }
 
   prove every event in @open_events {
@@ -164,11 +189,12 @@ pub fn Builder.place(edit self, fragment: Fragment) -> Placed fails Rejection {
   Placed { event: draft.event, is_complete: draft.missing_count == 0 }
 }
 
-spec fn gained_only(fragment: Fragment, before: Draft, after: Draft) -> Bool {
-  before.sent(fragment.board) is none
-    and after.sent(fragment.board) == (fragment.readings.payload, fragment.readings.order)
-    and every board in 0..before.board_count() {
-      board == fragment.board or after.sent(board) == before.sent(board)
+spec fn Builder.belongs_in(self, event: u64, fragment: Fragment) -> Bool {
+  board = @boards.get(fragment.board) else return false
+  fragment.readings.payload.size <= 8 * board.max_readings
+    and @sent(event, fragment.board) is none
+    and every other in @open_events {
+      could_mean(board, fragment.counter, other) == (other == event)
     }
 }
 
@@ -178,6 +204,12 @@ fn find_only_match(drafts: [Draft], board: Board, counter: u32) -> Size fails Re
   claim if succeeds {
     result < drafts.size
       and every at, draft in drafts { could_mean(board, counter, draft.event) == (at == result) }
+  }
+
+  claim every only in 0..drafts.size {
+    if (every at, draft in drafts { could_mean(board, counter, draft.event) == (at == only) }) {
+      succeeds
+    }
   }
 
   var found: Size? = none
@@ -203,7 +235,13 @@ pub fn Builder.finish(edit self, event: u64) -> Record? {
     @open_events.has(other) == ((old @open_events).has(other) and other != event)
   }
 
-  claim if result is some(record) { record.view().event() == event }
+  claim if result is some(record) {
+    record.view().event() == event
+      and record.view().board_count == @boards.size
+      and every board in 0..@boards.size { record.shows(board, (old self).sent(event, board)) }
+  }
+
+  claim every other in @open_events { identical(@draft(other), (old self).draft(other)) }
 
   edit bucket = @buckets[@bucket_of(event)]
   draft = bucket.remove(try bucket.find_where(each => each.event == event))
@@ -213,6 +251,10 @@ pub fn Builder.finish(edit self, event: u64) -> Record? {
 
 // Lets a later event use a record's memory. That's optional, but a large block is slow to get from
 // the operating system.
-pub fn Builder.recycle(edit self, take record: Record) { @spares.push(record) }
+pub fn Builder.recycle(edit self, take record: Record) {
+  claim identical(self, Builder { ..old self, spares: @spares })
+
+  @spares.push(record)
+}
 
 fn Builder.bucket_of(self, number: u64) -> Size { Int(low_bits(number, @bucket_bits)) }

@@ -87,22 +87,7 @@ pub fn Draft.add(edit self, board: u16, readings: Readings) {
 
 pub fn Draft.finish(take self) -> Record {
   claim result.view().event() == @event and result.view().board_count == @board_count()
-  claim result.bytes.size % 16 == 0
-  claim every board in 0..@board_count() {
-    load_entry(result.bytes, @board_count(), board).offset % 16 == 0
-  }
-
-  claim every board in 0..@board_count() {
-    is_marked_missing(result.bytes, board) == (@sent(board) is none)
-  }
-
-  claim every board in 0..@board_count() {
-    match result.view().readout(board) {
-      :silent => @sent(board) is none
-      :dark => @sent(board) is some((payload, _)) and payload.size == 0
-      :lit(readings) => readings.count() > 0 and @sent(board) == (readings.payload, readings.order)
-    }
-  }
+  claim every board in 0..@board_count() { result.shows(board, @sent(board)) }
 
   board_count = @board_count()
   Draft { event, block, entries, .. } = take self
@@ -126,6 +111,19 @@ pub fn Draft.finish(take self) -> Record {
 
   prove bytes[payloads_start(board_count)..] == unfinished[payloads_start(board_count)..]
   Record { bytes, board_count }
+}
+
+// Whether a record shows just what a board sent, at an aligned offset, or else shows it as missing.
+pub spec fn Record.shows(self, board: Int, sent: ([u8], ByteOrder)?) -> Bool {
+  0 <= board < @board_count
+    and @bytes.size % 16 == 0
+    and load_entry(@bytes, @board_count, board).offset % 16 == 0
+    and is_marked_missing(@bytes, board) == (sent is none)
+    and match @view().readout(board) {
+      :silent => sent is none
+      :dark => sent is some((payload, _)) and payload.size == 0
+      :lit(readings) => readings.count() > 0 and sent == (readings.payload, readings.order)
+    }
 }
 
 fn store_bitmap(edit bytes: [u8], entries: [Entry]) {
