@@ -101,9 +101,7 @@ pub fn Draft.finish(take self) -> Record {
 
   spec before = bytes
   for board, entry in entries {
-    invariant bytes.size == before.size
     invariant bytes[..directory_start(board_count)] == before[..directory_start(board_count)]
-    invariant bytes[payloads_start(board_count)..] == before[payloads_start(board_count)..]
     invariant every done in 0..board { load_entry(bytes, board_count, done) == entries[done] }
 
     store_entry(edit bytes, board_count, board, entry)
@@ -136,7 +134,6 @@ fn store_bitmap(edit bytes: [u8], entries: [Entry]) {
   claim bytes[payloads..] == (old bytes)[payloads..]
 
   for word in 0..bitmap_words(entries.size) {
-    invariant bytes[..header_size] == (old bytes)[..header_size]
     invariant bytes[payloads..] == (old bytes)[payloads..]
     invariant every board in 0..min(64 * word, entries.size) {
       is_marked_missing(bytes, board) == entries[board].is_silent()

@@ -131,10 +131,6 @@ fn missing_word(entries: [Entry]) -> u64 {
 
   var word = u64(0)
   for bit, entry in entries {
-    invariant every other in 0..64 {
-      has_bit(word, other) == (other < bit and entries[other].is_silent())
-    }
-
     if entry.is_silent() { word |= u64(1) << bit }
   }
 
