@@ -14,3 +14,9 @@
 6. A damaged fragment or record never crashes my program.
 
 ## Other rules
+- A board's first accepted fragment for an event stands, and a later one is rejected as a duplicate, even if it differs.
+- A counter is ambiguous even if the board has already reported for one of the two events, or that event is complete, since the fragment could be a repeat.
+- A board whose only fragment was rejected reads as silent.
+- If a fragment has several faults, its reason is the first of: its format, its board, its counter's width, its number of readings, its event, and being a duplicate.
+- Payloads lie in the order that they arrived, so two records of the same readings can differ as bytes.
+- Alignment is counted from the start of the record. Where that lies in memory is up to the allocator.
