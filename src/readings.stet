@@ -31,7 +31,9 @@ pub fn Readings.get(self, index: Int) -> Reading? {
   load_reading(@payload[index * reading_size..], @order)
 }
 
-pub fn Readings.list(self) -> List<Reading> { @iter().list() }
+pub fn Readings.list(self) -> List<Reading> {
+  List.filled_by(@count(), index => @get(index) else never)
+}
 
 pub fn Readings.iter(self) -> ReadingIter { ReadingIter { rest: @payload, order: @order } }
 

@@ -16,7 +16,7 @@ test "a view gives the readings that were written" (sent: List<Reading>, order: 
   for reading in sent { put_reading(edit payload, reading, order) }
 
   view = try Readings.from_payload(payload, order)
-  expect view.count() == sent.size and view.list() == sent
+  expect view.count() == sent.size and view.list() == sent and view.iter().list() == sent
   for index, reading in sent { expect view.get(index) == reading }
   for index in [-1, sent.size, Int.max_value()] { expect view.get(index) is none }
 }
