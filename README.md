@@ -75,7 +75,7 @@ The formats are at the top of [src/fragment.stet](src/fragment.stet), [src/readi
 - A fragment parses exactly if it has a byte order mark and the length that its header gives.
 - No fragment or saved record can make the package panic, short of running out of memory.
 
-These are only tested, by hand-worked examples and against a plain model: decoding a fragment's board, its counter and each reading's fields; that `add` is `Fragment.parse` and then `place`; which reason a rejection gives; that a finished event can't be opened again; that payloads don't overlap and fit the room that's reserved, so that a block never has to move; `missing_boards`; and which saved records `parse` accepts. There's no checksum, so damage inside a reading, a counter or an event's number isn't noticed.
+These are only tested, by hand-worked examples and against a plain model: decoding a fragment's board, its counter and each reading's fields; that `add` is `Fragment.parse` and then `place`; which reason a rejection gives; `is_complete`; that a finished event can't be opened again; that payloads don't overlap and fit the room that's reserved, so that a block never has to move; `missing_boards`; and which saved records `parse` accepts. There's no checksum, so damage inside a reading, a counter or an event's number isn't noticed.
 
 The number of boards given to `Builder.new`, and the board given to `readout`, are checked at run time, and panic if they're out of range.
 
