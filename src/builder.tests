@@ -31,6 +31,17 @@ test "fragments find their events on both sides of a wrap" {
   expect builder.send(narrow, 15) == Placed { event: 15, is_complete: true }
 }
 
+test "an event is complete at its last board, and no sooner" {
+  board_count = each(1, 32, 33, 48, 64, 65, 257, max_boards)
+  var builder = Builder.new(List.filled(board_count, Board { counter_bits: 8, max_readings: 1 }))
+  builder.open(7)
+  for board in reverse 0..board_count {
+    expect builder.send(u16(board), 7, count: board % 2).is_complete == (board == 0)
+  }
+
+  expect builder.missing_at_finish(7) == []
+}
+
 test "a counter that could mean two open events goes into neither" {
   var builder = builder_with([3, 19, 35])
   expect builder.send(narrow, 3) fails :ambiguous(3, 19)

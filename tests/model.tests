@@ -41,9 +41,13 @@ fn expect_same(record: Record, event: ModelEvent, board_count: Size) {
   expect rest.is_empty() and record.bytes.size % 16 == 0
   for view in [record.view(), parsed] {
     expect view.event() == event.number and view.board_count == board_count
+    (bitmap, missing) = (view.missing_bitmap(), view.missing_boards())
+    expect missing.size == board_count - event.fragments.size
+    expect bitmap.sum(word => word.count_ones()) == missing.size
     for board in 0..board_count {
       fragment = event.fragments.first_where(sent => sent.board == board)
-      expect ((view.missing_bitmap()[0] >> board) & 1 == 1) == (fragment is none)
+      expect ((bitmap[board / 64] >> (board % 64)) & 1 == 1) == (fragment is none)
+      expect missing.has(board) == (fragment is none)
       expect match view.readout(board) {
         :silent => fragment is none
         :dark => fragment is some(sent) and sent.readings.is_empty()
@@ -57,6 +61,23 @@ fn expect_same(record: Record, event: ModelEvent, board_count: Size) {
   }
 }
 
+fn good_fragment(edit rng: Rng, boards: [Board], number: Size, event: u64) -> Sent {
+  Sent {
+    board: u16(number),
+    counter: u32(event % u64(2).pow(boards[number].counter_bits)),
+    order: if rng.chance(0.5) { :big } else { :little },
+    readings: any_readings(edit rng, boards[number].max_readings),
+  }
+}
+
+fn any_readings(edit rng: Rng, most: Size) -> List<Reading> {
+  List.filled_by(rng.below(most + 1), _ => Reading {
+    channel: u16.wrap(rng.next()),
+    charge: u16.wrap(rng.next()),
+    time: u32.wrap(rng.next()),
+  })
+}
+
 // Most fragments are for a recent event, and suit their board.
 fn any_fragment(edit rng: Rng, boards: [Board], newest: u64) -> Sent {
   number = rng.below(boards.size)
@@ -65,12 +86,18 @@ fn any_fragment(edit rng: Rng, boards: [Board], newest: u64) -> Sent {
     board: u16(if rng.chance(0.05) { boards.size } else { number }),
     counter: u32((newest - u64(rng.below(4))) % lap),
     order: if rng.chance(0.5) { :big } else { :little },
-    readings: List.filled_by(rng.below(4), _ => Reading {
-      channel: u16.wrap(rng.next()),
-      charge: u16.wrap(rng.next()),
-      time: u32.wrap(rng.next()),
-    }),
+    readings: any_readings(edit rng, 3),
   }
+}
+
+// Every board reports, in any order, and up to two fragments are lost. Stray fragments alone would
+// never complete an event that has dozens of boards.
+fn flash(edit rng: Rng, boards: [Board], event: u64) -> List<Sent> {
+  var traffic =
+    List.filled_by(boards.size, number => good_fragment(edit rng, boards, number, event))
+  rng.shuffle(edit traffic)
+  for _ in 0..rng.below(3) { traffic.pop() }
+  traffic
 }
 
 // The long jumps put events a lap apart for the wide counters too.
@@ -79,8 +106,22 @@ const jumps: [u64] = [1, 1, 1, 1, 1, 2, 3, 255, 256, 4096, 8192, 1 << 32]
 
 test "the builder agrees with the model" (seed: u64) {
   var rng = random.new(seed)
-  boards = List.filled_by(1 + rng.below(4), _ => Board {
-    counter_bits: widths[rng.below(widths.size)],
+  board_count = 1 + rng.below(4)
+  compare_with_model(edit rng, board_count, widths)
+}
+
+test "the builder agrees with the model for dozens of boards" (seed: u64) {
+  var rng = random.new(seed)
+  for board_count in [5 + rng.below(59), 64, 65 + rng.below(70)] {
+    // Among so many boards, one would nearly always have the narrowest counter that's allowed.
+    narrowest = rng.below(widths.size)
+    compare_with_model(edit rng, board_count, widths[narrowest..])
+  }
+}
+
+fn compare_with_model(edit rng: Rng, board_count: Size, counter_widths: [Int]) {
+  boards = List.filled_by(board_count, _ => Board {
+    counter_bits: counter_widths[rng.below(counter_widths.size)],
     max_readings: u32(rng.below(6)),
   })
 
@@ -94,10 +135,13 @@ test "the builder agrees with the model" (seed: u64) {
       }
       1 if not model.events.is_empty() => {
         event = model.events.remove(rng.below(model.events.size))
-        record = try builder.finish(event.number)
+        record = builder.finish(event.number) else panic("the event is open")
         expect_same(record, event, boards.size)
         expect record.bytes.size <= builder.block_size
         if rng.chance(0.5) { builder.recycle(record) }
+      }
+      2 if rng.chance(0.5) => for sent in flash(edit rng, boards, newest) {
+        expect outcome_of(edit builder, sent) == model.add(sent)
       }
       else => {
         sent = any_fragment(edit rng, boards, newest)
@@ -109,7 +153,8 @@ test "the builder agrees with the model" (seed: u64) {
   }
 
   for event in model.events {
-    expect_same(try builder.finish(event.number), event, boards.size)
+    record = builder.finish(event.number) else panic("the event is open")
+    expect_same(record, event, boards.size)
   }
 }
 
