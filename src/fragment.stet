@@ -24,6 +24,23 @@ pub fn Fragment.parse(bytes: [u8]) -> Fragment fails Rejection {
   claim if succeeds { result.readings.payload == bytes[12..] }
   claim if succeeds { (result.readings.order is :big) == (bytes[0] == 0xda) }
 
+  // These two decide where it lands.
+  claim if succeeds {
+    if bytes[0] == 0xda {
+      result.board == bytes.be16(2) and result.counter == bytes.be32(4)
+    } else {
+      result.board == bytes.le16(2) and result.counter == bytes.le32(4)
+    }
+  }
+
+  claim if fails reason {
+    match announced_count(bytes) {
+      some(count) => reason
+        == if bytes.size < 12 + 8 * count { :truncated } else { :trailing_bytes }
+      none => reason == if bytes.size < 12 { :truncated } else { :no_byte_order_mark }
+    }
+  }
+
   if bytes.size < header_size { fail :truncated }
   order: ByteOrder = if bytes.load_le16(0) == byte_order_mark { :little } else { :big }
   if order.load16(bytes, 0) != byte_order_mark { fail :no_byte_order_mark }

@@ -21,26 +21,62 @@ pub type Readings { pub readonly payload: [u8], pub readonly order: ByteOrder }
 
 // Returns none if the payload ends partway through a reading.
 pub fn Readings.from_payload(payload: [u8], order: ByteOrder) -> Readings? {
+  claim (result is not none) == (payload.size % 8 == 0)
+  claim if result is some(readings) { readings.payload == payload and readings.order == order }
+
   if payload.size % reading_size == 0 { Readings { payload, order } } else { none }
 }
 
-pub fn Readings.count(self) -> Size { @payload.size / reading_size }
+pub fn Readings.count(self) -> Size {
+  claim 8 * result == @payload.size
+
+  @payload.size / reading_size
+}
+
+// The reading that starts at a byte, by the format above.
+spec fn reading_at(payload: [u8], order: ByteOrder, at: Int) -> Reading? {
+  if not 0 <= at <= payload.size - 8 { return none }
+  match order {
+    :little => Reading {
+      channel: try payload.le16(at),
+      charge: try payload.le16(at + 2),
+      time: try payload.le32(at + 4),
+    }
+    :big => Reading {
+      channel: try payload.be16(at),
+      charge: try payload.be16(at + 2),
+      time: try payload.be32(at + 4),
+    }
+  }
+}
 
 pub fn Readings.get(self, index: Int) -> Reading? {
+  claim result == reading_at(@payload, @order, 8 * index)
+
   if not 0 <= index < @count() { return none }
   load_reading(@payload[index * reading_size..], @order)
 }
 
 pub fn Readings.list(self) -> List<Reading> {
+  claim result.size == @count()
+  claim every index, reading in result { reading == @get(index) }
+
   List.filled_by(@count(), index => @get(index) else never)
 }
 
-pub fn Readings.iter(self) -> ReadingIter { ReadingIter { rest: @payload, order: @order } }
+pub fn Readings.iter(self) -> ReadingIter {
+  claim result.rest == @payload and result.order == @order
+
+  ReadingIter { rest: @payload, order: @order }
+}
 
 pub type ReadingIter { rest: [u8], order: ByteOrder }
 
 pub ReadingIter is Iterator {
   fn next(edit self) -> Reading? {
+    claim result == reading_at(old @rest, @order, 0) and @order == old @order
+    claim @rest == if result is none { old @rest } else { (old @rest)[8..] }
+
     if @rest.size < reading_size { return none }
     reading = load_reading(@rest, @order)
     @rest = @rest[reading_size..]
