@@ -133,6 +133,19 @@ pub fn Builder.open(edit self, event: u64) fails OutOfOrder {
 
 // Adds a fragment as it came from its board.
 pub fn Builder.add(edit self, bytes: [u8]) -> Placed fails Rejection {
+  claim if fails { identical(self, old self) }
+  claim @open_events == old @open_events
+  claim if Fragment.parse(bytes) fails fault { fails reason and reason == fault }
+  claim if Fragment.parse(bytes) returns fragment {
+    succeeds == any event in @open_events { (old self).belongs_in(event, fragment) }
+  }
+
+  claim if succeeds {
+    Fragment.parse(bytes) returns fragment
+      and (old self).belongs_in(result.event, fragment)
+      and @has_gained_only(old self, result.event, fragment)
+  }
+
   @place(Fragment.parse(bytes))
 }
 
@@ -140,29 +153,8 @@ pub fn Builder.add(edit self, bytes: [u8]) -> Placed fails Rejection {
 pub fn Builder.place(edit self, fragment: Fragment) -> Placed fails Rejection {
   claim if fails { identical(self, old self) }
   claim @open_events == old @open_events
-
-  // It's never a guess: the event that it's placed in is the only open one that it could mean.
-  claim if succeeds {
-    @open_events.has(result.event) and every event in @open_events {
-      could_mean(@boards[fragment.board], fragment.counter, event) == (event == result.event)
-    }
-  }
-
-  // It fills an empty place in that event, and nothing else changes.
-  claim if succeeds {
-    (old self).sent(result.event, fragment.board) is none
-      and @sent(result.event, fragment.board)
-        == (fragment.readings.payload, fragment.readings.order)
-  }
-
-  claim if succeeds {
-    every event in @open_events {
-      every number in 0..@boards.size {
-        (event == result.event and number == fragment.board)
-          or @sent(event, number) == (old self).sent(event, number)
-      }
-    }
-  }
+  claim if succeeds { (old self).belongs_in(result.event, fragment) }
+  claim if succeeds { @has_gained_only(old self, result.event, fragment) }
 
   // A good fragment is never turned away.
   claim every event in @open_events {
@@ -189,12 +181,26 @@ pub fn Builder.place(edit self, fragment: Fragment) -> Placed fails Rejection {
   Placed { event: draft.event, is_complete: draft.missing_count == 0 }
 }
 
+// Whether a fragment suits its board, and has an empty place in an event. It's never a guess: that
+// event is the only open one that it could mean.
 spec fn Builder.belongs_in(self, event: u64, fragment: Fragment) -> Bool {
   board = @boards.get(fragment.board) else return false
   fragment.readings.payload.size <= 8 * board.max_readings
+    and @open_events.has(event)
     and @sent(event, fragment.board) is none
     and every other in @open_events {
       could_mean(board, fragment.counter, other) == (other == event)
+    }
+}
+
+// Whether a fragment is in its board's place in an event, and every other place is as it was.
+spec fn Builder.has_gained_only(self, before: Builder, event: u64, fragment: Fragment) -> Bool {
+  @sent(event, fragment.board) == (fragment.readings.payload, fragment.readings.order)
+    and every other in @open_events {
+      every board in 0..@boards.size {
+        (other == event and board == fragment.board)
+          or @sent(other, board) == before.sent(other, board)
+      }
     }
 }
 
