@@ -146,6 +146,11 @@ pub fn Builder.add(edit self, bytes: [u8]) -> Placed fails Rejection {
       and @has_gained_only(old self, result.event, fragment)
   }
 
+  claim if succeeds { result.is_complete == @has_every_board(result.event) }
+  claim if fails reason and Fragment.parse(bytes) returns fragment {
+    @is_first_fault(reason, fragment)
+  }
+
   @place(Fragment.parse(bytes))
 }
 
@@ -155,6 +160,8 @@ pub fn Builder.place(edit self, fragment: Fragment) -> Placed fails Rejection {
   claim @open_events == old @open_events
   claim if succeeds { (old self).belongs_in(result.event, fragment) }
   claim if succeeds { @has_gained_only(old self, result.event, fragment) }
+  claim if succeeds { result.is_complete == @has_every_board(result.event) }
+  claim if fails reason { (old self).is_first_fault(reason, fragment) }
 
   // A good fragment is never turned away.
   claim every event in @open_events {
@@ -204,6 +211,33 @@ spec fn Builder.has_gained_only(self, before: Builder, event: u64, fragment: Fra
     }
 }
 
+spec fn Builder.has_every_board(self, event: u64) -> Bool {
+  every board in 0..@boards.size { @sent(event, board) is not none }
+}
+
+spec fn Builder.is_first_fault(self, reason: Rejection, fragment: Fragment) -> Bool {
+  board = @boards.get(fragment.board) else return reason is :unknown_board
+  if fragment.counter >= 1 << board.counter_bits { return reason is :counter_too_wide }
+  if fragment.readings.payload.size > 8 * board.max_readings { return reason is :too_many_readings }
+
+  match reason {
+    :no_open_event => every event in @open_events { not could_mean(board, fragment.counter, event) }
+    :ambiguous(first, second) => first < second
+      and @open_events.has(first)
+      and @open_events.has(second)
+      and every event in @open_events {
+        event > second
+          or could_mean(board, fragment.counter, event) == (event == first or event == second)
+      }
+    :duplicate(only) => @open_events.has(only)
+      and @sent(only, fragment.board) is not none
+      and every event in @open_events {
+        could_mean(board, fragment.counter, event) == (event == only)
+      }
+    else => false
+  }
+}
+
 // An event counts even if the board has already reported for it, since this fragment could be a
 // repeat of that one.
 fn find_only_match(drafts: [Draft], board: Board, counter: u32) -> Size fails Rejection {
@@ -215,6 +249,22 @@ fn find_only_match(drafts: [Draft], board: Board, counter: u32) -> Size fails Re
   claim every only in 0..drafts.size {
     if (every at, draft in drafts { could_mean(board, counter, draft.event) == (at == only) }) {
       succeeds
+    }
+  }
+
+  claim if fails reason {
+    match reason {
+      :no_open_event => every draft in drafts { not could_mean(board, counter, draft.event) }
+      :ambiguous(first, second) => any later in 0..drafts.size {
+        any earlier in 0..later {
+          drafts[earlier].event == first
+            and drafts[later].event == second
+            and every at in 0..=later {
+              could_mean(board, counter, drafts[at].event) == (at == earlier or at == later)
+            }
+        }
+      }
+      else => false
     }
   }
 

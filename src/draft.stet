@@ -78,6 +78,8 @@ pub fn Draft.add(edit self, board: u16, readings: Readings) {
     other == board or @sent(other) == (old self).sent(other)
   }
 
+  claim (@missing_count == 0) == every other in 0..@board_count() { @sent(other) is not none }
+
   state = if readings.order is :big { big_endian } else { little_endian }
   @entries[board] = Entry { offset: u64(@block.size), count: u32(readings.count()), state }
   @missing_count -= 1
