@@ -70,6 +70,15 @@ pub unique type Builder {
     every earlier in @open_events[..i] { earlier < event }
   }
 
+  // No event gets a second record.
+  claim every method {
+    every event: u64 {
+      if (old self).is_closed(event) { @is_closed(event) }
+    }
+  }
+
+  claim every method except [open] { @last_opened == old @last_opened }
+
   // Each open event has exactly one draft, which is in its own bucket.
   claim every event in @open_events {
     any draft in @buckets[Int(low_bits(event, @bucket_bits))] { draft.event == event }
@@ -84,6 +93,11 @@ pub unique type Builder {
     }
   }
 
+// Whether an event has been finished, or its number was skipped.
+spec fn Builder.is_closed(self, event: u64) -> Bool {
+  @last_opened is some(last) and event <= last and not @open_events.has(event)
+}
+
 // The payload that an open event has from a board, and its byte order.
 spec fn Builder.sent(self, event: u64, board: Int) -> ([u8], ByteOrder)? {
   (try @draft(event)).sent(board)
@@ -97,7 +111,7 @@ spec fn Builder.draft(self, event: u64) -> Draft? {
 pub fn Builder.new(boards: [Board]) -> Builder {
   require 1 <= boards.size <= max_boards
 
-  claim result.open_events.is_empty() and result.boards == boards
+  claim result.open_events.is_empty() and result.boards == boards and result.last_opened is none
 
   narrowest = boards.min_by(board => board.counter_bits) else never
   bucket_bits = min(narrowest.counter_bits, max_bucket_bits)
@@ -113,7 +127,7 @@ pub fn Builder.new(boards: [Board]) -> Builder {
 pub fn Builder.open(edit self, event: u64) fails OutOfOrder {
   claim fails == (old @last_opened is some(last) and event <= last)
   claim if succeeds {
-    @open_events == old @open_events + [event]
+    @open_events == old @open_events + [event] and @last_opened == event
   } else {
     identical(self, old self)
   }
@@ -287,6 +301,7 @@ fn find_only_match(drafts: [Draft], board: Board, counter: u32) -> Size fails Re
 // Returns none if the event isn't open.
 pub fn Builder.finish(edit self, event: u64) -> Record? {
   claim (result is not none) == (old @open_events).has(event)
+  claim result is none or @is_closed(event)
   claim every other: u64 {
     @open_events.has(other) == ((old @open_events).has(other) and other != event)
   }
