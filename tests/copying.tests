@@ -1,0 +1,55 @@
+// Checks that each payload is copied once. A second copy would need memory, whether for a buffer on
+// the way or for a block that has to grow, so these count what's asked of the heap.
+
+import eventrecords { Board, Builder, ByteOrder, Fragment, Reading, Record }
+import sim
+
+const pulse = Reading { channel: 1, charge: 2, time: 3 }
+
+// The limits are both odd and even, so some payloads need padding.
+fn detector(board_count: Size) -> List<Board> {
+  List.filled_by(board_count, number => Board { counter_bits: 8, max_readings: u32(300 - number) })
+}
+
+// Returns the record of an open event, in which every board has sent all that it can.
+fn fill_without_allocating(edit builder: Builder, boards: [Board], event: u8) -> Record {
+  for number, board in boards {
+    readings = List.filled(board.max_readings, pulse)
+    bytes = Fragment.encode(u16(number), event, ByteOrder.all[number % 2], readings)
+    expect sim.bytes_allocated(() => { _ = builder.add(bytes) }) == 0
+  }
+
+  var finished: Record? = none
+  expect sim.bytes_allocated(() => { finished = builder.finish(event) }) == 0
+  record = finished else panic("the event is open")
+  expect record.bytes.size == builder.block_size
+  record
+}
+
+test "once an event is open, filling and finishing it allocates nothing" {
+  boards = detector(each(1, 48, 130))
+  var builder = Builder.new(boards)
+  expect sim.bytes_allocated(() => builder.open(1)) >= builder.block_size
+  _ = fill_without_allocating(edit builder, boards, 1)
+}
+
+test "a recycled block is used again" {
+  boards = detector(48)
+  var builder = Builder.new(boards)
+  builder.open(1)
+  record = builder.finish(1) else panic("the event is open")
+  builder.recycle(record)
+
+  // Only the directory is new, and it has 16 bytes for each board.
+  expect sim.bytes_allocated(() => builder.open(2)) < 2 * 16 * boards.size
+  _ = fill_without_allocating(edit builder, boards, 2)
+}
+
+test "a block from a smaller detector grows before any payload is in it" {
+  boards = detector(48)
+  var builder = Builder.new(boards), smaller = Builder.new(detector(1))
+  smaller.open(1)
+  builder.recycle(smaller.finish(1) else panic("the event is open"))
+  builder.open(1)
+  _ = fill_without_allocating(edit builder, boards, 1)
+}
