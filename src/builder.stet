@@ -4,7 +4,7 @@ must not panic
 
 import ./fragment { Fragment }
 import ./readings { ByteOrder }
-import ./record { Draft, Record, largest_record, max_boards }
+import ./record { Draft, Record, fits_largest_record, largest_record, max_boards, size_with }
 import ./rejection { Rejection }
 
 // More open events than buckets only make the buckets longer.
@@ -93,6 +93,16 @@ pub unique type Builder {
     }
   }
 
+  // No block outgrows the room that's reserved for it, which would copy its payloads again.
+  claim @block_size == size_with(limits_of(@boards))
+  claim every bucket in @buckets {
+    every draft in bucket {
+      draft.is_within(limits_of(@boards)) and draft.size() <= @block_size
+    }
+  }
+
+spec fn limits_of(boards: [Board]) -> [u32] { boards.map(board => board.max_readings) }
+
 // Whether an event has been finished, or its number was skipped.
 spec fn Builder.is_closed(self, event: u64) -> Bool {
   @last_opened is some(last) and event <= last and not @open_events.has(event)
@@ -140,6 +150,7 @@ pub fn Builder.open(edit self, event: u64) fails OutOfOrder {
 
   if @last_opened is some(last_opened) and event <= last_opened { fail OutOfOrder { last_opened } }
   draft = Draft.new(event, @boards.size, @block_size, @spares.pop())
+  proof fits_largest_record(draft, limits_of(@boards))
   @buckets[@bucket_of(event)].push(draft)
   @open_events.push(event)
   @last_opened = event
@@ -199,6 +210,7 @@ pub fn Builder.place(edit self, fragment: Fragment) -> Placed fails Rejection {
   if not draft.is_missing(fragment.board) { fail :duplicate(draft.event) }
 
   draft.add(fragment.board, fragment.readings)
+  proof fits_largest_record(draft, limits_of(@boards))
   Placed { event: draft.event, is_complete: draft.missing_count == 0 }
 }
 
@@ -309,6 +321,7 @@ pub fn Builder.finish(edit self, event: u64) -> Record? {
   claim if result is some(record) {
     record.view().event() == event
       and record.view().board_count == @boards.size
+      and record.bytes.size <= @block_size
       and every board in 0..@boards.size { record.shows(board, (old self).sent(event, board)) }
   }
 

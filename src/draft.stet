@@ -11,11 +11,7 @@ pub type Draft {
 } where 1 <= entries.size <= max_boards
   claim @missing_count == @entries.count(entry => entry.is_silent())
   claim @block.size >= payloads_start(@entries.size) and @block.size % 16 == 0
-  claim every entry in @entries {
-    entry.fits(@block.size)
-      and entry.offset % 16 == 0
-      and (entry.is_silent() or entry.offset >= payloads_start(@entries.size))
-  }
+  claim is_laid_out(@entries, payloads_start(@entries.size), @block.size)
 
 // The payload that a board sent, and its byte order.
 pub spec fn Draft.sent(self, board: Int) -> ([u8], ByteOrder)? {
@@ -25,12 +21,39 @@ pub spec fn Draft.sent(self, board: Int) -> ([u8], ByteOrder)? {
   (@block[Int(entry.offset)..Int(entry.offset) + 8 * entry.count], order)
 }
 
+// The size of a record whose boards sent these numbers of readings.
+pub spec fn size_with(counts: [u32]) -> Int {
+  require 1 <= counts.size <= max_boards
+
+  payloads_start(counts.size) + counts.sum(room_for)
+}
+
+pub spec fn Draft.size(self) -> Int { @block.size }
+
+pub spec fn Draft.is_within(self, max_readings: [u32]) -> Bool {
+  max_readings.size == @entries.size
+    and every board, entry in @entries { entry.count <= max_readings[board] }
+}
+
+pub proof fn fits_largest_record(draft: Draft, max_readings: [u32]) {
+  require draft.is_within(max_readings)
+
+  claim draft.size() <= size_with(max_readings)
+}
+
 // Returns the size of a record in which each board has sent as many readings as it can.
 pub fn largest_record(max_readings: [u32]) -> Size {
   require 1 <= max_readings.size <= max_boards
 
+  claim result == size_with(max_readings)
+
   var size = payloads_start(max_readings.size)
-  for count in max_readings { size += (Int(count) * reading_size).round_up(alignment) }
+  for board, count in max_readings {
+    invariant size == payloads_start(max_readings.size) + max_readings[..board].sum(room_for)
+
+    size += (Int(count) * reading_size).round_up(alignment)
+  }
+
   size
 }
 
@@ -89,6 +112,7 @@ pub fn Draft.add(edit self, board: u16, readings: Readings) {
 
 pub fn Draft.finish(take self) -> Record {
   claim result.view().event() == @event and result.view().board_count == @board_count()
+  claim result.bytes.size == @size()
   claim every board in 0..@board_count() { result.shows(board, @sent(board)) }
 
   board_count = @board_count()
@@ -110,6 +134,7 @@ pub fn Draft.finish(take self) -> Record {
   }
 
   prove bytes[payloads_start(board_count)..] == unfinished[payloads_start(board_count)..]
+  prove directory_of(bytes, board_count) == entries
   Record { bytes, board_count }
 }
 

@@ -12,7 +12,7 @@
 //              12  u32  0 if it was silent, 1 if it's little-endian and 2 if it's big-endian
 //   payloads       as the boards sent them, in the order that they arrived
 
-part draft, loading
+part draft, format, loading
 
 must not panic
 
@@ -31,6 +31,7 @@ pub type BoardCount = Int where 1 <= it <= max_boards
 // A finished record, whose bytes are ready to be saved or sent.
 pub type Record { pub readonly bytes: List<u8>, board_count: BoardCount }
   claim is_readable(@bytes, @board_count)
+    and is_laid_out(directory_of(@bytes, @board_count), payloads_start(@board_count), @bytes.size)
 
 // Reads a record where it lies.
 pub type RecordView { pub readonly bytes: [u8], pub readonly board_count: BoardCount }
