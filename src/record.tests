@@ -98,6 +98,7 @@ test damage_from_setting {
   4, 200  => :bad_header  // The directory wouldn't fit.
   7, 1    => :bad_header
   23, 255 => :bad_header
+  24, 1   => :bad_header  // Its padding isn't zeros.
   16, 160 => :truncated
   16, 128 => :bad_directory
   48, 112 => :bad_directory  // Board 0 has board 3's payload.
@@ -108,6 +109,7 @@ test damage_from_setting {
   60, 3   => :bad_directory
   76, 0   => :bad_directory  // A dark board would be silent.
   92, 1   => :bad_directory  // A silent board would be dark.
+  143, 1  => :bad_directory  // A payload's padding isn't zeros.
   32, 0   => :bad_bitmap
   32, 6   => :bad_bitmap
   32, 20  => :bad_bitmap  // It names a board that doesn't exist.

@@ -1,0 +1,80 @@
+// Pins down which damage to a saved record goes unnoticed. README.md has to name all of it.
+
+import eventrecords { Board, Builder, Damage, Fragment, Reading, RecordView }
+
+const pulse = Reading { channel: 1, charge: 2, time: 3 }
+
+fn record_of(board_count: Size, fragments: [List<u8>]) -> List<u8> {
+  var builder = Builder.new(List.filled(board_count, Board { counter_bits: 8, max_readings: 2 }))
+  builder.open(7)
+  for bytes in fragments { _ = builder.add(bytes) }
+  record = builder.finish(7) else panic("the event is open")
+  record.bytes
+}
+
+// The entries are at 48, 64, 80 and 96. Board 0's two readings are at 112, board 1 is dark, board 2
+// is silent, and board 3's one reading is at 128. The record ends at 144.
+fn sample(second: Reading = pulse) -> List<u8> {
+  record_of(4, [
+    Fragment.encode(0, 7, :little, [pulse, second]),
+    Fragment.encode(1, 7, :little, []),
+    Fragment.encode(3, 7, :big, [pulse]),
+  ])
+}
+
+fn damage_in(bytes: [u8]) -> Damage? {
+  _ = RecordView.parse(bytes) catch damage { return damage }
+  none
+}
+
+table goes_unnoticed(at: Int, byte: u8) -> Bool {
+  8..=15          | _          => true  // The event's number
+  112..=135       | _          => true  // A reading
+  60 or 76 or 108 | 1 or 2     => true  // The byte order of a board that reported
+  104             | 2          => true  // An odd count takes in its padding.
+  64              | 112 or 144 => true  // A dark board's offset is at another payload's edge.
+  _               | _          => false
+}
+
+test "any change to one byte is refused, unless it gives another possible record" {
+  original = sample()
+  for at in 0..original.size {
+    for byte in u8(0)..=255 {
+      if byte == original[at] { continue }
+      var bytes = copy original
+      bytes[at] = byte
+      expect (at, byte, damage_in(bytes) is none) == (at, byte, goes_unnoticed(at, byte))
+    }
+  }
+}
+
+test "a reading can't vanish into the padding, unless it's all zeros" {
+  var bytes = sample()
+  bytes[56] = 1
+  expect damage_in(bytes) == :bad_directory
+
+  bytes = sample(second: Reading { channel: 0, charge: 0, time: 0 })
+  bytes[56] = 1
+  expect damage_in(bytes) is none
+}
+
+test "two entries that trade places are only noticed if one board is silent" {
+  other = each(1, 2, 3)
+  var bytes = sample()
+  for at in 48..64 { bytes.swap(at, at + 16 * other) }
+  expect damage_in(bytes) == if other == 2 { :bad_bitmap } else { none }
+}
+
+test "a flipped bit is noticed anywhere in the bitmap" {
+  board_count = each(48, 64, 65, 128, 130)
+  var fragments = List<List<u8>>()
+  for board in 0..board_count by 3 { fragments.push(Fragment.encode(u16(board), 7, :big, [])) }
+
+  original = record_of(board_count, fragments)
+  expect damage_in(original) is none
+  for bit in 0..board_count.round_up(128) {
+    var bytes = copy original
+    bytes[32 + bit / 8] ^= u8(1) << (bit % 8)
+    expect damage_in(bytes) == :bad_bitmap
+  }
+}
