@@ -2,6 +2,42 @@
 
 part of record
 
+spec fn begins_with_record(bytes: [u8]) -> Bool {
+  board_count = bytes.le32(4) else return false
+  size = bytes.le64(16) else return false
+  1 <= board_count <= 65_536 and size <= bytes.size and is_record(bytes[..Int(size)], board_count)
+}
+
+spec fn is_record(bytes: [u8], board_count: BoardCount) -> Bool {
+  if not payloads_start(board_count) <= bytes.size <= 1 << 48 { return false }
+  entries = directory_of(bytes, board_count)
+  has_header(bytes, board_count)
+    and has_bitmap(bytes, entries)
+    and is_laid_out(entries, payloads_start(board_count), bytes.size)
+    and has_payload_padding(bytes, entries)
+}
+
+spec fn has_header(bytes: [u8], board_count: Int) -> Bool {
+  appears_at(bytes, "EVR1", 0)
+    and bytes.le32(4) is some(count)
+    and count == board_count
+    and bytes.le64(16) is some(size)
+    and size == bytes.size
+    and bytes.le64(24) == 0
+}
+
+// Whether just the silent boards' bits are set.
+spec fn has_bitmap(bytes: [u8], entries: [Entry]) -> Bool {
+  words = (entries.size + 63) / 64
+  (words % 2 == 0 or bytes.le64(32 + 8 * words) == 0) and every board in 0..64 * words {
+    is_marked_missing(bytes, board) == (board < entries.size and entries[board].state == 0)
+  }
+}
+
+spec fn has_payload_padding(bytes: [u8], entries: [Entry]) -> Bool {
+  every entry in entries { entry.count % 2 == 0 or bytes.le64(entry.end() - 8) == 0 }
+}
+
 spec fn directory_of(bytes: [u8], board_count: BoardCount) -> [Entry] {
   require payloads_start(board_count) <= bytes.size <= 1 << 48
 
@@ -10,6 +46,8 @@ spec fn directory_of(bytes: [u8], board_count: BoardCount) -> [Entry] {
 
 // The size of a payload, with its padding.
 spec fn room_for(count: u32) -> Int { 8 * (count + count % 2) }
+
+spec fn total_room(entries: [Entry]) -> Int { entries.sum(entry => room_for(entry.count)) }
 
 spec fn Entry.end(self) -> Int { @offset + room_for(@count) }
 
@@ -22,7 +60,7 @@ spec fn are_apart(a: Entry, b: Entry) -> Bool { a.end() <= b.offset or b.end() <
 
 // Whether the payloads are aligned, and fill the space from start to end with no gap or overlap.
 spec fn is_laid_out(entries: [Entry], start: Int, end: Int) -> Bool {
-  start + entries.sum(entry => room_for(entry.count)) == end
+  start + total_room(entries) == end
     and (every entry in entries { entry.is_valid(start, end) })
     and every later in 0..entries.size {
       every earlier in 0..later { are_apart(entries[earlier], entries[later]) }

@@ -19,6 +19,10 @@ Damage is Shown {
 
 // Returns a view of the record that the bytes begin with, and the bytes that come after it.
 pub fn RecordView.parse(bytes: [u8]) -> (RecordView, [u8]) fails Damage {
+  claim succeeds == begins_with_record(bytes)
+  claim if succeeds { is_record(result.0.bytes, result.0.board_count) }
+  claim if succeeds { result.0.bytes + result.1 == bytes }
+
   if bytes.size < header_size { fail :truncated }
   if not bytes.starts_with(magic) { fail :not_a_record }
 
@@ -29,6 +33,7 @@ pub fn RecordView.parse(bytes: [u8]) -> (RecordView, [u8]) fails Damage {
 
   block = bytes[..size]
   entries = List.filled_by(board_count, board => load_entry(block, board_count, board))
+  prove entries == directory_of(block, board_count)
   if not entries.all(entry => entry.fits(size)) { fail :bad_directory }
   if not are_end_to_end(entries, payloads_start(board_count), size) { fail :bad_directory }
 
@@ -37,14 +42,32 @@ pub fn RecordView.parse(bytes: [u8]) -> (RecordView, [u8]) fails Damage {
     fail :bad_directory
   }
 
-  view = RecordView { bytes: block, board_count }
-  if view.missing_bitmap() != entries.chunks(64).map(group => missing_word(group)) {
-    fail :bad_bitmap
+  if not bitmap_matches(block, entries) { fail :bad_bitmap }
+  (RecordView { bytes: block, board_count }, bytes[size..])
+}
+
+fn bitmap_matches(bytes: [u8], entries: [Entry]) -> Bool {
+  require 1 <= entries.size <= max_boards, payloads_start(entries.size) <= bytes.size
+
+  claim result == has_bitmap(bytes, entries)
+
+  words = bitmap_words(entries.size)
+  for word in 0..words {
+    invariant every board in 0..64 * word {
+      is_marked_missing(bytes, board) == (board < entries.size and entries[board].state == 0)
+    }
+
+    stored = bytes.load_le64(header_size + 8 * word)
+    expected = missing_word(entries[64 * word..min(64 * word + 64, entries.size)])
+    prove every bit in 0..64 {
+      has_bit(stored, bit) == is_marked_missing(bytes, 64 * word + bit)
+    }
+
+    proof same_bits(stored, expected)
+    if stored != expected { return false }
   }
 
-  if not is_zero_padded(block, header_size + 8 * bitmap_words(board_count)) { fail :bad_bitmap }
-
-  (view, bytes[size..])
+  is_zero_padded(bytes, header_size + 8 * words)
 }
 
 // Every part of a record ends at a multiple of 8 bytes, so its padding is one word or nothing.
@@ -58,11 +81,23 @@ fn Entry.fits(self, record_size: Size) -> Bool {
 // Whether the padded payloads fill the space from start to end, with no gap or overlap. Otherwise
 // a damaged offset could show one board's readings as another's.
 fn are_end_to_end(entries: [Entry], start: Size, end: Size) -> Bool {
+  proved require start % 16 == 0 and every entry in entries { entry.fits(end) }
+
+  claim result == is_laid_out(entries, start, end)
+
   var arrivals = entries.filter(entry => not entry.is_silent())
+  prove is_laid_out(arrivals, start, end) == is_laid_out(entries, start, end)
   arrivals.sort_by(entry => (entry.offset, entry.count))
+  prove is_laid_out(arrivals, start, end) == is_laid_out(entries, start, end)
+  proof chain_is_laid_out(arrivals, start, end)
+  prove if is_laid_out(arrivals, start, end) { is_chain(arrivals, start, end) } by {
+    full_space_is_chain(arrivals, start, end)
+  }
 
   var at = Int(start)
-  for entry in arrivals {
+  for index, entry in arrivals {
+    invariant is_chain(arrivals[..index], start, at)
+
     if at > end or entry.offset != at { return false }
     at += entry.payload_size().round_up(alignment)
   }

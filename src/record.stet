@@ -12,7 +12,7 @@
 //              12  u32  0 if it was silent, 1 if it's little-endian and 2 if it's big-endian
 //   payloads       as the boards sent them, in the order that they arrived
 
-part draft, format, loading
+part draft, format, loading, proofs/loading
 
 must not panic
 
@@ -129,6 +129,7 @@ fn missing_word(entries: [Entry]) -> u64 {
   require entries.size <= 64
 
   claim every bit, entry in entries { has_bit(result, bit) == entry.is_silent() }
+  claim every bit in entries.size..64 { not has_bit(result, bit) }
 
   var word = u64(0)
   for bit, entry in entries {
