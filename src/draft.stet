@@ -12,6 +12,8 @@ pub type Draft {
   claim @missing_count == @entries.count(entry => entry.is_silent())
   claim @block.size >= payloads_start(@entries.size) and @block.size % 16 == 0
   claim is_laid_out(@entries, payloads_start(@entries.size), @block.size)
+  claim has_payload_padding(@block, @entries)
+  claim every at in 0..payloads_start(@entries.size) { @block[at] == 0 }
 
 // The payload that a board sent, and its byte order.
 pub spec fn Draft.sent(self, board: Int) -> ([u8], ByteOrder)? {
@@ -123,7 +125,9 @@ pub fn Draft.finish(take self) -> Record {
   bytes.store_le32(4, u32(board_count))
   bytes.store_le64(8, event)
   bytes.store_le64(16, u64(bytes.size))
+  prove has_header(bytes, board_count)
   store_bitmap(edit bytes, entries)
+  prove has_header(bytes, board_count)
 
   spec before = bytes
   for board, entry in entries {
@@ -135,6 +139,9 @@ pub fn Draft.finish(take self) -> Record {
 
   prove bytes[payloads_start(board_count)..] == unfinished[payloads_start(board_count)..]
   prove directory_of(bytes, board_count) == entries
+  prove has_header(bytes, board_count)
+  prove has_bitmap(bytes, entries)
+  prove has_payload_padding(bytes, entries)
   Record { bytes, board_count }
 }
 
@@ -153,17 +160,19 @@ pub spec fn Record.shows(self, board: Int, sent: ([u8], ByteOrder)?) -> Bool {
 
 fn store_bitmap(edit bytes: [u8], entries: [Entry]) {
   require 1 <= entries.size <= max_boards, payloads_start(entries.size) <= bytes.size
+  proved require every at in header_size..directory_start(entries.size) { bytes[at] == 0 }
 
   spec payloads = payloads_start(entries.size)
 
-  claim every board, entry in entries { is_marked_missing(bytes, board) == entry.is_silent() }
+  claim has_bitmap(bytes, entries)
   claim bytes[..header_size] == (old bytes)[..header_size]
   claim bytes[payloads..] == (old bytes)[payloads..]
 
   for word in 0..bitmap_words(entries.size) {
     invariant bytes[payloads..] == (old bytes)[payloads..]
-    invariant every board in 0..min(64 * word, entries.size) {
-      is_marked_missing(bytes, board) == entries[board].is_silent()
+    invariant every at in header_size + 8 * word..directory_start(entries.size) { bytes[at] == 0 }
+    invariant every board in 0..64 * word {
+      is_marked_missing(bytes, board) == (board < entries.size and entries[board].state == 0)
     }
 
     group = entries[64 * word..min(64 * word + 64, entries.size)]

@@ -20,7 +20,6 @@ Damage is Shown {
 // Returns a view of the record that the bytes begin with, and the bytes that come after it.
 pub fn RecordView.parse(bytes: [u8]) -> (RecordView, [u8]) fails Damage {
   claim succeeds == begins_with_record(bytes)
-  claim if succeeds { is_record(result.0.bytes, result.0.board_count) }
   claim if succeeds { result.0.bytes + result.1 == bytes }
 
   if bytes.size < header_size { fail :truncated }
@@ -44,6 +43,15 @@ pub fn RecordView.parse(bytes: [u8]) -> (RecordView, [u8]) fails Damage {
 
   if not bitmap_matches(block, entries) { fail :bad_bitmap }
   (RecordView { bytes: block, board_count }, bytes[size..])
+}
+
+// A record that's saved is always read back as it was, whatever comes after it.
+pub proof fn saved_record_reads_back(record: Record, saved: [u8]) {
+  require saved.starts_with(record.bytes)
+
+  claim RecordView.parse(saved) returns (view, rest)
+    and identical(view, record.view())
+    and rest == saved[record.bytes.size..]
 }
 
 fn bitmap_matches(bytes: [u8], entries: [Entry]) -> Bool {

@@ -30,17 +30,11 @@ pub type BoardCount = Int where 1 <= it <= max_boards
 
 // A finished record, whose bytes are ready to be saved or sent.
 pub type Record { pub readonly bytes: List<u8>, board_count: BoardCount }
-  claim is_readable(@bytes, @board_count)
-    and is_laid_out(directory_of(@bytes, @board_count), payloads_start(@board_count), @bytes.size)
+  claim is_record(@bytes, @board_count)
 
 // Reads a record where it lies.
 pub type RecordView { pub readonly bytes: [u8], pub readonly board_count: BoardCount }
-  claim is_readable(@bytes, @board_count)
-
-spec fn is_readable(bytes: [u8], board_count: BoardCount) -> Bool {
-  payloads_start(board_count) <= bytes.size <= 1 << 48
-    and every board in 0..board_count { load_entry(bytes, board_count, board).fits(bytes.size) }
-}
+  claim is_record(@bytes, @board_count)
 
 // A board is silent if no fragment of its landed in the event, and dark if it reported that it saw
 // no light. One that's lit has at least one reading.
@@ -54,6 +48,7 @@ pub fn RecordView.readout(self, board: Int) -> Readout {
   require 0 <= board < @board_count
 
   entry = load_entry(@bytes, @board_count, board)
+  prove entry == directory_of(@bytes, @board_count)[board] and entry.fits(@bytes.size)
   if entry.is_silent() { return :silent }
   if entry.count == 0 { return :dark }
 
@@ -69,13 +64,27 @@ pub fn RecordView.missing_bitmap(self) -> List<u64> {
     has_bit(result[board / 64], board % 64) == is_marked_missing(@bytes, board)
   }
 
+  claim every board in 0..64 * result.size {
+    has_bit(result[board / 64], board % 64) == (board < @board_count and @readout(board) is :silent)
+  }
+
   List.filled_by(bitmap_words(@board_count), word => @bytes.load_le64(header_size + 8 * word))
 }
 
 // Returns the numbers of the silent boards, in order.
 pub fn RecordView.missing_boards(self) -> List<Int> {
+  claim every board: Int {
+    result.has(board) == (0 <= board < @board_count and @readout(board) is :silent)
+  }
+
+  claim every at in 1..result.size { result[at - 1] < result[at] }
+
   var missing = List<Int>()
   for board in 0..@board_count {
+    invariant every done in missing { 0 <= done < board and @readout(done) is :silent }
+    invariant every done in 0..board { missing.has(done) or @readout(done) is not :silent }
+    invariant every at in 1..missing.size { missing[at - 1] < missing[at] }
+
     if @readout(board) is :silent { missing.push(board) }
   }
 
@@ -148,9 +157,13 @@ spec fn is_marked_missing(bytes: [u8], board: Int) -> Bool {
 fn bitmap_words(board_count: BoardCount) -> Size { board_count.ceil_div(64) }
 
 fn directory_start(board_count: BoardCount) -> Size {
+  claim result == 32 + 16 * ((board_count + 127) / 128)
+
   header_size + (8 * bitmap_words(board_count)).round_up(alignment)
 }
 
 fn payloads_start(board_count: BoardCount) -> Size {
+  claim result == directory_start(board_count) + 16 * board_count
+
   directory_start(board_count) + board_count * entry_size
 }
