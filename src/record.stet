@@ -47,6 +47,20 @@ pub fn RecordView.event(self) -> u64 { @bytes.load_le64(8) }
 pub fn RecordView.readout(self, board: Int) -> Readout {
   require 0 <= board < @board_count
 
+  // These don't use load_entry, so a slip that it shared with the writer would show here.
+  spec at = directory_start(@board_count) + 16 * board
+  spec offset = @bytes.load_le64(at)
+  spec count = @bytes.load_le32(at + 8)
+  spec state = @bytes.load_le32(at + 12)
+
+  claim match result {
+    :silent => state == 0
+    :dark => state != 0 and count == 0
+    :lit(readings) => count > 0
+      and state == (if readings.order is :big { 2 } else { 1 })
+      and readings.payload == @bytes[Int(offset)..Int(offset) + 8 * count]
+  }
+
   entry = load_entry(@bytes, @board_count, board)
   prove entry == directory_of(@bytes, @board_count)[board] and entry.fits(@bytes.size)
   if entry.is_silent() { return :silent }
