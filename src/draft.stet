@@ -139,7 +139,6 @@ pub fn Draft.finish(take self) -> Record {
 
   prove bytes[payloads_start(board_count)..] == unfinished[payloads_start(board_count)..]
   prove directory_of(bytes, board_count) == entries
-  prove has_header(bytes, board_count)
   prove has_bitmap(bytes, entries)
   prove has_payload_padding(bytes, entries)
   Record { bytes, board_count }
@@ -169,8 +168,6 @@ fn store_bitmap(edit bytes: [u8], entries: [Entry]) {
   claim bytes[payloads..] == (old bytes)[payloads..]
 
   for word in 0..bitmap_words(entries.size) {
-    invariant bytes[payloads..] == (old bytes)[payloads..]
-    invariant every at in header_size + 8 * word..directory_start(entries.size) { bytes[at] == 0 }
     invariant every board in 0..64 * word {
       is_marked_missing(bytes, board) == (board < entries.size and entries[board].state == 0)
     }

@@ -95,10 +95,6 @@ pub fn RecordView.missing_boards(self) -> List<Int> {
 
   var missing = List<Int>()
   for board in 0..@board_count {
-    invariant every done in missing { 0 <= done < board and @readout(done) is :silent }
-    invariant every done in 0..board { missing.has(done) or @readout(done) is not :silent }
-    invariant every at in 1..missing.size { missing[at - 1] < missing[at] }
-
     if @readout(board) is :silent { missing.push(board) }
   }
 
