@@ -4,6 +4,7 @@
 - **Who says that an event exists?** SPEC.md doesn't say. Here the caller opens each event with the trigger's full number, before its fragments arrive, and finishes it when it's complete or has waited long enough. A board's counter is the low bits of that number.
 - **How late can a fragment be?** One that's a whole lap of its counter away from an open event, while its own event isn't open, has the same header as one that's on time. It's placed in the open event. Refusing it would mean refusing that counter for ever once one fragment was lost. So the caller has to keep an event open for as long as a fragment that late could come, and then it's rejected as ambiguous. If real boards send a timestamp too, the package could check this itself.
 - **What do boards send?** SPEC.md gives no format, so the fragment's header and the 8-byte reading are this package's own.
+- **Should a record have a checksum?** SPEC.md doesn't ask for one, and it would change the format and cost a pass over every payload. Without one, the damage that README.md lists goes unnoticed.
 
 ## Rules that must always hold
 1. Every fragment lands in exactly one event, or is rejected with a reason and changes nothing.
@@ -12,6 +13,8 @@
 4. I read back what each board sent, byte for byte and in its own byte order, whatever order the fragments came in.
 5. Every payload is copied once, to an aligned place in the record that it shares with no other.
 6. A damaged fragment or record never crashes my program.
+7. An event is called complete exactly when every board has reported for it.
+8. A saved record is accepted exactly if it keeps to the format, and every finished record does.
 
 ## Other rules
 - A board's first accepted fragment for an event stands, and a later one is rejected as a duplicate, even if it differs.

@@ -66,18 +66,49 @@ The formats are at the top of [src/fragment.stet](src/fragment.stet), [src/readi
 - **Keep the open events within one lap of the shortest counter.** Beyond that, fragments are rejected as ambiguous. Drop those, since adding one again after finishing one of its events would be a guess.
 - **Set `max_readings` to what a board can really send.** Each open event reserves `builder.block_size` bytes, which is room for every board's largest fragment. If the machine can't reserve that much, `open` runs out of memory.
 
+## Damage that goes unnoticed
+Neither fragments nor records have a checksum, so add your own if your link or your storage can change bytes.
+
+`RecordView.parse` refuses anything that breaks the format, including padding that isn't zeros. It can't notice damage that turns one possible record into another. These are the ways that one changed field can do that:
+
+| What changed | What you read |
+|-|-|
+| The event's number, or a reading | The wrong value |
+| A board's state, from 1 to 2 or back | Its readings in the wrong byte order. A dark board is still dark. |
+| An odd count, up by one | An extra reading of all zeros, which was padding |
+| An even count, down by one, if the last reading is all zeros | The readings without that one |
+| A dark board's offset, to the edge of another payload | No difference |
+
+Several changes that agree can do more. For example, if the directory entries of two boards that reported trade places, each shows the other's readings.
+
+In a fragment, damage to a reading isn't noticed. Nor is damage to its board or its counter, if they then name another empty place that it fits. It lands there, and that place's own fragment is rejected as a duplicate.
+
 ## What's proved
-- A fragment is placed only if exactly one open event has its counter. It fills its board's empty place in that event, and changes no other. A rejected fragment changes nothing.
-- A fragment is always accepted if it's within its board's limits, could mean just one open event, and is that board's first for it.
-- An event starts with every board missing. Opening or finishing one doesn't disturb the others.
-- A finished record gives back each lit board's payload, byte for byte, with its byte order. A board reads as silent, and is set in the bitmap, exactly if no fragment of its was placed. It reads as dark exactly if its fragment was empty.
-- In a finished record, every payload's offset and the total size are multiples of 16.
-- A fragment parses exactly if it has a byte order mark and the length that its header gives.
-- No fragment or saved record can make the package panic, short of running out of memory.
+Assembling, whether by `add` or by `place`:
+- A fragment parses exactly if it has a byte order mark and the length that its header gives. Its board, counter and payload are the bytes that the format says, in its own byte order.
+- A fragment is accepted exactly if it parses, is within its board's limits, could mean just one open event, and is that board's first for it. It fills its board's empty place in that event, and changes no other.
+- A rejected fragment changes nothing, and the reason that's given is its first fault, in the order that NOTES.md lists.
+- `is_complete` is true exactly if every board has reported for that event.
+- An event starts with every board missing. Opening or finishing one doesn't disturb the others, and one that's finished is never open again.
+- An event's block is never larger than `block_size`.
+- A finished record gives back each lit board's payload, byte for byte, with its byte order. A board reads as silent exactly if no fragment of its was placed, and as dark exactly if its fragment was empty.
 
-These are only tested, by hand-worked examples and against a plain model: decoding a fragment's board, its counter and each reading's fields; that `add` is `Fragment.parse` and then `place`; which reason a rejection gives; `is_complete`; that a finished event can't be opened again; that payloads don't overlap and fit the room that's reserved, so that a block never has to move; `missing_boards`; and which saved records `parse` accepts. There's no checksum, so damage inside a reading, a counter or an event's number isn't noticed.
+Reading:
+- Every record, whether it was finished or parsed, keeps to the format, whose rules are in [src/format.stet](src/format.stet). Each payload's offset and the total size are multiples of 16, no two payloads overlap, and all padding is zeros.
+- `RecordView.parse` accepts bytes exactly if they begin with such a record. A finished record always reads back as it was, whatever is saved after it.
+- `missing_bitmap` and `missing_boards` name exactly the boards that read as silent.
+- `readout` gives what the board's directory entry says. `get`, `list` and each step of `iter` decode a reading's fields as the format says, in the board's byte order.
 
-The number of boards given to `Builder.new`, and the board given to `readout`, are checked at run time, and panic if they're out of range.
+No fragment or saved record can make the package panic, short of running out of memory.
+
+## What's only tested or checked
+- **That a payload is copied once.** The proofs show that `block_size` is enough room, but don't see memory. [tests/copying.tests](tests/copying.tests) checks that `open` reserves it, that `add` and `finish` then allocate nothing, and that a recycled block is used again.
+- **The table of unnoticed damage.** [tests/damage.tests](tests/damage.tests) tries every change to one byte of a sample record.
+- **`Fragment.encode`,** which `Damage` a refused record gets, and the number in an `OutOfOrder`. Most messages' wording isn't tested.
+
+The whole builder is also compared with [a plain model](tests/model.tests), with 1 to 134 boards.
+
+The number of boards given to `Builder.new`, the board given to `readout` and the number of readings given to `Fragment.encode` are checked at run time, and panic if they're out of range.
 
 ## Speed
 `stet build bench/main.stet -o tmp/bench && tmp/bench` times it. On one core of a Xeon server, with 48 boards and 16 events' fragments shuffled together:
