@@ -27,6 +27,10 @@ spec fn could_mean(board: Board, counter: u32, event: u64) -> Bool {
   event % (u64(1) << board.counter_bits) == counter
 }
 
+spec fn Board.confuses(self, event: u64, other: u64) -> Bool {
+  low_bits(event, @counter_bits) == low_bits(other, @counter_bits)
+}
+
 fn low_bits(number: u64, bits: CounterBits) -> u64 {
   claim result == number % (u64(1) << bits)
 
@@ -90,6 +94,15 @@ pub unique type Builder {
         and @open_events.has(draft.event)
         and draft.board_count() == @boards.size
         and every earlier in 0..at { bucket[earlier].event < draft.event }
+    }
+  }
+
+  // Finding an event never means searching others, unless some board can't tell them apart.
+  claim every bucket in @buckets {
+    every draft in bucket {
+      every other in bucket {
+        any board in @boards { board.confuses(draft.event, other.event) }
+      }
     }
   }
 
