@@ -7,9 +7,6 @@ import ./readings { ByteOrder }
 import ./record { Draft, Record, fits_largest_record, largest_record, max_boards, size_with }
 import ./rejection { Rejection }
 
-// More open events than buckets only make the buckets longer.
-const max_bucket_bits = 12
-
 pub type CounterBits = Int where 1 <= it <= 32
 
 // A board's counter is the lowest counter_bits of the event's number. Every event reserves room for
@@ -60,15 +57,16 @@ pub unique type Builder {
   // The numbers of the open events, oldest first.
   pub readonly open_events: List<u64> = [],
   last_opened: u64? = none,
-  // The open events, by the low bits of their numbers. Even the narrowest counter has all of those
-  // bits, so every event that a fragment could mean is in one bucket, and is usually alone there.
-  buckets: List<List<Draft>>,
+  // The open events, by what the narrowest counter shows for them. Every counter has those bits, so
+  // every event that a fragment could mean is in one bucket, and is usually alone there.
+  buckets: Map<u64, List<Draft>> = Map(),
   bucket_bits: CounterBits,
   spares: List<Record> = [],
 }
-  claim @buckets.size == 1 << @bucket_bits and 1 <= @boards.size <= max_boards
+  claim 1 <= @boards.size <= max_boards
   claim every method { @boards == old @boards }
   claim every board in @boards { @bucket_bits <= board.counter_bits }
+  claim any board in @boards { @bucket_bits == board.counter_bits }
   claim every event in @open_events { @last_opened is some(last) and event <= last }
   claim every i, event in @open_events {
     every earlier in @open_events[..i] { earlier < event }
@@ -85,20 +83,24 @@ pub unique type Builder {
 
   // Each open event has exactly one draft, which is in its own bucket.
   claim every event in @open_events {
-    any draft in @buckets[Int(low_bits(event, @bucket_bits))] { draft.event == event }
+    @buckets.get(low_bits(event, @bucket_bits)) is some(bucket)
+      and any draft in bucket { draft.event == event }
   }
 
-  claim every index, bucket in @buckets {
+  claim every key, bucket in @buckets {
     every at, draft in bucket {
-      low_bits(draft.event, @bucket_bits) == index
+      low_bits(draft.event, @bucket_bits) == key
         and @open_events.has(draft.event)
         and draft.board_count() == @boards.size
         and every earlier in 0..at { bucket[earlier].event < draft.event }
     }
   }
 
+  // A finished event leaves no bucket behind, or a long run would fill memory with them.
+  claim every _, bucket in @buckets { not bucket.is_empty() }
+
   // Finding an event never means searching others, unless some board can't tell them apart.
-  claim every bucket in @buckets {
+  claim every _, bucket in @buckets {
     every draft in bucket {
       every other in bucket {
         any board in @boards { board.confuses(draft.event, other.event) }
@@ -108,7 +110,7 @@ pub unique type Builder {
 
   // No block outgrows the room that's reserved for it, which would copy its payloads again.
   claim @block_size == size_with(limits_of(@boards))
-  claim every bucket in @buckets {
+  claim every _, bucket in @buckets {
     every draft in bucket {
       draft.is_within(limits_of(@boards)) and draft.size() <= @block_size
     }
@@ -127,7 +129,7 @@ spec fn Builder.sent(self, event: u64, board: Int) -> ([u8], ByteOrder)? {
 }
 
 spec fn Builder.draft(self, event: u64) -> Draft? {
-  @buckets[@bucket_of(event)].first_where(draft => draft.event == event)
+  (try @buckets.get(@bucket_of(event))).first_where(draft => draft.event == event)
 }
 
 // A board's number is its position in the list.
@@ -137,12 +139,10 @@ pub fn Builder.new(boards: [Board]) -> Builder {
   claim result.open_events.is_empty() and result.boards == boards and result.last_opened is none
 
   narrowest = boards.min_by(board => board.counter_bits) else never
-  bucket_bits = min(narrowest.counter_bits, max_bucket_bits)
   Builder {
     boards,
     block_size: largest_record(boards.map(board => board.max_readings)),
-    buckets: List.filled_by(1 << bucket_bits, _ => List<Draft>()),
-    bucket_bits,
+    bucket_bits: narrowest.counter_bits,
   }
 }
 
@@ -164,7 +164,7 @@ pub fn Builder.open(edit self, event: u64) fails OutOfOrder {
   if @last_opened is some(last_opened) and event <= last_opened { fail OutOfOrder { last_opened } }
   draft = Draft.new(event, @boards.size, @block_size, @spares.pop())
   proof fits_largest_record(draft, limits_of(@boards))
-  @buckets[@bucket_of(event)].push(draft)
+  @buckets.get_or_insert(@bucket_of(event), []).push(draft)
   @open_events.push(event)
   @last_opened = event
 }
@@ -218,7 +218,7 @@ pub fn Builder.place(edit self, fragment: Fragment) -> Placed fails Rejection {
   if board.counter_for(fragment.counter) != fragment.counter { fail :counter_too_wide }
   if fragment.readings.count() > board.max_readings { fail :too_many_readings }
 
-  edit bucket = @buckets[@bucket_of(fragment.counter)]
+  edit bucket = @buckets.get(@bucket_of(fragment.counter)) else fail :no_open_event
   edit draft = bucket[find_only_match(bucket, board, fragment.counter)]
   if not draft.is_missing(fragment.board) { fail :duplicate(draft.event) }
 
@@ -340,8 +340,10 @@ pub fn Builder.finish(edit self, event: u64) -> Record? {
 
   claim every other in @open_events { identical(@draft(other), (old self).draft(other)) }
 
-  edit bucket = @buckets[@bucket_of(event)]
+  key = @bucket_of(event)
+  edit bucket = @buckets.get(key) else return none
   draft = bucket.remove(try bucket.find_where(each => each.event == event))
+  if bucket.is_empty() { @buckets.swap_remove(key) }
   @open_events.remove(@open_events.partition_point(other => other < event))
   draft.finish()
 }
@@ -354,4 +356,4 @@ pub fn Builder.recycle(edit self, take record: Record) {
   @spares.push(record)
 }
 
-fn Builder.bucket_of(self, number: u64) -> Size { Int(low_bits(number, @bucket_bits)) }
+fn Builder.bucket_of(self, number: u64) -> u64 { low_bits(number, @bucket_bits) }
