@@ -81,6 +81,17 @@ pub unique type Builder {
 
   claim every method except [open] { @last_opened == old @last_opened }
 
+  // An event and its accepted fragments only leave by `finish`, which gives the caller their
+  // record.
+  claim every method except [finish] {
+    every event in old @open_events {
+      @open_events.has(event) and every board in 0..@boards.size {
+        (old self).sent(event, board) is none
+          or @sent(event, board) == (old self).sent(event, board)
+      }
+    }
+  }
+
   // Each open event has exactly one draft, which is in its own bucket.
   claim every event in @open_events {
     @buckets.get(low_bits(event, @bucket_bits)) is some(bucket)
