@@ -160,6 +160,7 @@ pub fn Builder.new(boards: [Board]) -> Builder {
 // Numbers may be skipped, but they have to rise, so that no event gets two records.
 pub fn Builder.open(edit self, event: u64) fails OutOfOrder {
   claim fails == (old @last_opened is some(last) and event <= last)
+  claim if fails refusal { refusal.last_opened == @last_opened }
   claim if succeeds {
     @open_events == old @open_events + [event] and @last_opened == event
   } else {

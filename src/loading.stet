@@ -21,6 +21,7 @@ Damage is Shown {
 pub fn RecordView.parse(bytes: [u8]) -> (RecordView, [u8]) fails Damage {
   claim succeeds == begins_with_record(bytes)
   claim if succeeds { result.0.bytes + result.1 == bytes }
+  claim if fails :truncated { bytes.size < 32 or bytes.size < bytes.load_le64(16) }
 
   if bytes.size < header_size { fail :truncated }
   if not bytes.starts_with(magic) { fail :not_a_record }
@@ -52,6 +53,13 @@ pub proof fn saved_record_reads_back(record: Record, saved: [u8]) {
   claim RecordView.parse(saved) returns (view, rest)
     and identical(view, record.view())
     and rest == saved[record.bytes.size..]
+}
+
+// A reader that has only part of a good record is told to wait for more, and not to throw it away.
+pub proof fn partial_record_is_truncated(record: Record, size: Size) {
+  require size < record.bytes.size
+
+  claim RecordView.parse(record.bytes[..size]) fails :truncated
 }
 
 fn bitmap_matches(bytes: [u8], entries: [Entry]) -> Bool {

@@ -42,7 +42,12 @@ pub type Readout = silent | dark | lit(Readings)
 
 pub fn Record.view(self) -> RecordView { RecordView { bytes: @bytes, board_count: @board_count } }
 
-pub fn RecordView.event(self) -> u64 { @bytes.load_le64(8) }
+pub fn RecordView.event(self) -> u64 {
+  // A slip that this shared with the writer would otherwise change the format unnoticed.
+  claim result == @bytes.le64(8)
+
+  @bytes.load_le64(8)
+}
 
 pub fn RecordView.readout(self, board: Int) -> Readout {
   require 0 <= board < @board_count
