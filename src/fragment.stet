@@ -8,7 +8,7 @@
 
 must not panic
 
-import ./readings { ByteOrder, Reading, Readings, put_reading, reading_size }
+import ./readings { ByteOrder, Reading, Readings, put_reading, reading_at, reading_size }
 import ./rejection { Rejection }
 
 const byte_order_mark: u16 = 0xda7a
@@ -73,11 +73,26 @@ pub fn Fragment.encode(
 ) -> List<u8> {
   require readings.size <= u32.max_value()
 
+  claim Fragment.parse(result) returns fragment
+    and fragment.board == board
+    and fragment.counter == counter
+    and fragment.readings.order == order
+    and fragment.readings.count() == readings.size
+    and every index, reading in readings { fragment.readings.get(index) == reading }
+
   var bytes = List<u8>()
   order.put16(edit bytes, byte_order_mark)
   order.put16(edit bytes, board)
   order.put32(edit bytes, counter)
   order.put32(edit bytes, u32(readings.size))
-  for reading in readings { put_reading(edit bytes, reading, order) }
+
+  spec header = bytes
+  for index, reading in readings {
+    invariant bytes.size == 12 + 8 * index and bytes[..12] == header
+    invariant every done in 0..index { reading_at(bytes, order, 12 + 8 * done) == readings[done] }
+
+    put_reading(edit bytes, reading, order)
+  }
+
   bytes
 }

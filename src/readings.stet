@@ -34,7 +34,7 @@ pub fn Readings.count(self) -> Size {
 }
 
 // The reading that starts at a byte, by the format above.
-spec fn reading_at(payload: [u8], order: ByteOrder, at: Int) -> Reading? {
+pub spec fn reading_at(payload: [u8], order: ByteOrder, at: Int) -> Reading? {
   if not 0 <= at <= payload.size - 8 { return none }
   match order {
     :little => Reading {
@@ -95,6 +95,9 @@ fn load_reading(bytes: [u8], order: ByteOrder) -> Reading {
 }
 
 pub fn put_reading(edit bytes: List<u8>, reading: Reading, order: ByteOrder) {
+  claim bytes.size == (old bytes).size + 8 and bytes[..(old bytes).size] == old bytes
+  claim reading_at(bytes, order, (old bytes).size) == reading
+
   order.put16(edit bytes, reading.channel)
   order.put16(edit bytes, reading.charge)
   order.put32(edit bytes, reading.time)
