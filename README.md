@@ -69,7 +69,7 @@ The formats are at the top of [src/fragment.stet](src/fragment.stet), [src/readi
 ## Damage that goes unnoticed
 Neither fragments nor records have a checksum, so add your own if your link or your storage can change bytes.
 
-`RecordView.parse` refuses anything that breaks the format, including padding that isn't zeros. It can't notice damage that turns one possible record into another. These are the ways that one changed field can do that:
+`RecordView.parse` refuses anything that breaks the format, including padding that isn't zeros. It can't notice damage that turns one possible record into another. These are the known ways that one changed field can do that:
 
 | What changed | What you read |
 |-|-|
@@ -78,6 +78,7 @@ Neither fragments nor records have a checksum, so add your own if your link or y
 | An odd count, up by one | An extra reading of all zeros, which was padding |
 | An even count, down by one, if the last reading is all zeros | The readings without that one |
 | A dark board's offset, to the edge of another payload | No difference |
+| The number of boards, past a multiple of 128, if the bytes that are then taken for the directory happen to fit | Readings under other boards' numbers |
 
 Several changes that agree can do more. For example, if the directory entries of two boards that reported trade places, each shows the other's readings.
 
@@ -103,7 +104,7 @@ No fragment or saved record can make the package panic, short of running out of 
 
 ## What's only tested or checked
 - **That a payload is copied once.** The proofs show that `block_size` is enough room, but don't see memory. [tests/copying.tests](tests/copying.tests) checks that `open` reserves it, that `add` and `finish` then allocate nothing, and that a recycled block is used again.
-- **The table of unnoticed damage.** [tests/damage.tests](tests/damage.tests) tries every change to one byte of a sample record.
+- **The table of unnoticed damage.** [tests/damage.tests](tests/damage.tests) tries every change to one byte of a sample record, and other numbers of boards. The table isn't proved to be complete.
 - **`Fragment.encode`,** which `Damage` a refused record gets, and the number in an `OutOfOrder`. Most messages' wording isn't tested.
 
 The whole builder is also compared with [a plain model](tests/model.tests), with 1 to 134 boards.

@@ -1,6 +1,7 @@
 // Pins down which damage to a saved record goes unnoticed. README.md has to name all of it.
 
 import eventrecords { Board, Builder, Damage, Fragment, Reading, RecordView }
+import random
 
 const pulse = Reading { channel: 1, charge: 2, time: 3 }
 
@@ -63,6 +64,39 @@ test "two entries that trade places are only noticed if one board is silent" {
   var bytes = sample()
   for at in 48..64 { bytes.swap(at, at + 16 * other) }
   expect damage_in(bytes) == if other == 2 { :bad_bitmap } else { none }
+}
+
+test "a wrong number of boards is noticed in an ordinary record" (seed: u64) {
+  var rng = random.new(seed), fragments = List<List<u8>>()
+  board_count = 1 + rng.below(128)
+  for board in 0..board_count {
+    readings = List.filled(rng.below(3), pulse)
+    if rng.chance(0.8) {
+      fragments.push(Fragment.encode(u16(board), 7, :big, readings))
+    }
+  }
+
+  rng.shuffle(edit fragments)
+  var bytes = record_of(board_count, fragments)
+  for count in u32(0)..=256 {
+    bytes.store_le32(4, count)
+    expect (damage_in(bytes) is none) == (count == board_count)
+  }
+}
+
+// With 128 boards the directory would start 16 bytes sooner, in the second half of the bitmap. The
+// silent boards' bits there spell an entry: offset 2,096, 256 readings and little-endian.
+test "a wrong number of boards goes unnoticed if what's then the directory happens to fit" {
+  var fragments = [Fragment.encode(0, 7, :big, [pulse])].list()
+  for board in u16(1)..255 {
+    if board is 132 | 133 | 139 | 200 | 224 { continue }
+    fragments.push(Fragment.encode(board, 7, :big, []))
+  }
+
+  var bytes = record_of(255, fragments)
+  bytes[4] = 128
+  (view, _) = RecordView.parse(bytes)
+  expect view.readout(1) is :lit(readings) and readings.list() == [pulse]
 }
 
 test "a flipped bit is noticed anywhere in the bitmap" {
