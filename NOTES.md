@@ -2,7 +2,7 @@
 
 ## Open questions
 - **Who says that an event exists?** SPEC.md doesn't say. Here the caller opens each event with the trigger's full number, before its fragments arrive, and finishes it when it's complete or has waited long enough. A board's counter is the low bits of that number.
-- **How late can a fragment be?** One that's a whole lap of its counter away from an open event, while its own event isn't open, has the same header as one that's on time. It's placed in the open event. Refusing it would mean refusing that counter for ever once one fragment was lost. So the caller has to keep an event open for as long as a fragment that late could come, and then it's rejected as ambiguous. If real boards send a timestamp too, the package could check this itself.
+- **How late can a fragment be?** One that's a whole lap of its counter away from an open event, while its own event isn't open, has the same header as one that's on time. It's placed in the open event, which then shows another event's light or darkness, and the right fragment is rejected as a duplicate. Refusing it would mean refusing that counter for ever once one fragment was lost. So the caller has to keep an event open for as long as a fragment that late could come, and then it's rejected as ambiguous. If real boards send a timestamp too, the package could check this itself. Failing that, a duplicate that differs from the first fragment could get a reason of its own, as a warning.
 - **What do boards send?** SPEC.md gives no format, so the fragment's header and the 8-byte reading are this package's own.
 - **Should a record have a checksum?** SPEC.md doesn't ask for one, and it would change the format and cost a pass over every payload. Without one, the damage that README.md lists goes unnoticed.
 

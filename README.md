@@ -62,7 +62,7 @@ For a tank of 40 simulated boards, with a picture of each flash, run `stet build
 The formats are at the top of [src/fragment.stet](src/fragment.stet), [src/readings.stet](src/readings.stet) and [src/record.stet](src/record.stet).
 
 ## What's up to you
-- **Open an event before its fragments come, and keep it open while they still could.** Only open events are matched. If a fragment's own event isn't open, but one that's a whole number of counter laps away is, nothing tells them apart and it lands in that one.
+- **Open an event before its fragments come, and keep it open while they still could.** Only open events are matched. If a fragment's own event isn't open, but one that's a whole number of counter laps away is, nothing tells them apart and it lands in that one. That event's own fragment is then rejected as a duplicate. This goes for a repeat too, so if your link can repeat a fragment a lap late, even a complete event has to stay open.
 - **Keep the open events within one lap of the shortest counter.** Beyond that, fragments are rejected as ambiguous. Drop those, since adding one again after finishing one of its events would be a guess.
 - **Set `max_readings` to what a board can really send.** Each open event reserves `builder.block_size` bytes, which is room for every board's largest fragment. If the machine can't reserve that much, `open` runs out of memory.
 
