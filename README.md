@@ -65,6 +65,7 @@ The formats are at the top of [src/fragment.stet](src/fragment.stet), [src/readi
 - **Open an event before its fragments come, and keep it open while they still could.** Only open events are matched. If a fragment's own event isn't open, but one that's a whole number of counter laps away is, nothing tells them apart and it lands in that one. That event's own fragment is then rejected as a duplicate. This goes for a repeat too, so if your link can repeat a fragment a lap late, even a complete event has to stay open.
 - **Keep the open events within one lap of the shortest counter.** Beyond that, fragments are rejected as ambiguous. Drop those, since adding one again after finishing one of its events would be a guess.
 - **Set `max_readings` to what a board can really send.** Each open event reserves `builder.block_size` bytes, which is room for every board's largest fragment. If the machine can't reserve that much, `open` runs out of memory.
+- **To keep many records in memory, keep copies.** A finished record still holds its whole block, however few bytes it has. `kept.push(copy record)` keeps just those bytes, and then you can recycle the original. A builder holds each recycled block until an event needs it.
 
 ## Damage that goes unnoticed
 Neither fragments nor records have a checksum, so add your own if your link or your storage can change bytes.
@@ -120,3 +121,5 @@ The number of boards given to `Builder.new`, the board given to `readout` and th
 | 4 KB | 710 ns | 670 ns | 29,000 |
 
 Those recycle their records. With 25 MB blocks that are mostly empty, it's 25 times slower if you don't.
+
+Within one lap of the shortest counter, `add` doesn't search the other open events. `finish` takes time in proportion to how many newer ones are open, which is about 10 µs for 65,536.

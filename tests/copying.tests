@@ -53,3 +53,11 @@ test "a block from a smaller detector grows before any payload is in it" {
   builder.open(1)
   _ = fill_without_allocating(edit builder, boards, 1)
 }
+
+test "a copy of a small record leaves its block's spare room behind" {
+  var builder = Builder.new(detector(48)), kept = List<Record>()
+  builder.open(1)
+  record = builder.finish(1) else panic("the event is open")
+  expect sim.bytes_allocated(() => kept.push(copy record)) < 2 * record.bytes.size
+  expect kept[0].bytes == record.bytes
+}
