@@ -87,26 +87,30 @@ In a fragment, damage to a reading isn't noticed. Nor is damage to its board or 
 
 ## What's proved
 Assembling, whether by `add` or by `place`:
-- A fragment parses exactly if it has a byte order mark and the length that its header gives. Its board, counter and payload are the bytes that the format says, in its own byte order.
+- A fragment parses exactly if it has a byte order mark and the length that its header gives. Its board, counter and payload are the bytes that the format says, in its own byte order. What `Fragment.encode` writes parses back to what it was given.
 - A fragment is accepted exactly if it parses, is within its board's limits, could mean just one open event, and is that board's first for it. It fills its board's empty place in that event, and changes no other.
 - A rejected fragment changes nothing, and the reason that's given is its first fault, in the order that NOTES.md lists.
 - `is_complete` is true exactly if every board has reported for that event.
-- An event starts with every board missing. Opening or finishing one doesn't disturb the others, and one that's finished is never open again.
+- An event starts with every board missing. Opening or finishing one doesn't disturb the others, and one that's finished is never open again. An event and its accepted fragments only leave a builder by `finish`.
+- `open` fails exactly if the number doesn't rise, and then gives the last one that was opened.
 - An event's block is never larger than `block_size`.
 - A finished record gives back each lit board's payload, byte for byte, with its byte order. A board reads as silent exactly if no fragment of its was placed, and as dark exactly if its fragment was empty.
 
+These are about the event that a fragment's counter names among the open ones. That it's the fragment's true event is [up to you](#whats-up-to-you).
+
 Reading:
 - Every record, whether it was finished or parsed, keeps to the format, whose rules are in [src/format.stet](src/format.stet). Each payload's offset and the total size are multiples of 16, no two payloads overlap, and all padding is zeros.
-- `RecordView.parse` accepts bytes exactly if they begin with such a record. A finished record always reads back as it was, whatever is saved after it.
+- `RecordView.parse` accepts bytes exactly if they begin with such a record. A finished record always reads back as it was, whatever is saved after it. One that's cut short anywhere is refused as `:truncated`.
 - `missing_bitmap` and `missing_boards` name exactly the boards that read as silent.
 - `readout` gives what the board's directory entry says. `get`, `list` and each step of `iter` decode a reading's fields as the format says, in the board's byte order.
 
 No fragment or saved record can make the package panic, short of running out of memory.
 
 ## What's only tested or checked
-- **That a payload is copied once.** The proofs show that `block_size` is enough room, but don't see memory. [tests/copying.tests](tests/copying.tests) checks that `open` reserves it, that `add` and `finish` then allocate nothing, and that a recycled block is used again.
+- **That a payload is copied once.** The proofs show that `block_size` is enough room, but don't see memory. [tests/copying.tests](tests/copying.tests) checks that `open` reserves it, that `add` and `finish` then allocate nothing, and that a recycled block is used again. Nothing but the benchmark would notice a second copy within the block.
+- **That skipping event numbers doesn't slow `add`.** It's proved that an event is only stored together with those that some board can't tell from it. [test/skipping.stet](test/skipping.stet) times it.
 - **The table of unnoticed damage.** [tests/damage.tests](tests/damage.tests) tries every change to one byte of a sample record, and other numbers of boards. The table isn't proved to be complete.
-- **`Fragment.encode`,** which `Damage` a refused record gets, and the number in an `OutOfOrder`. Most messages' wording isn't tested.
+- **Which `Damage` a record gets,** if it isn't just cut short. Most messages' wording isn't tested.
 
 The whole builder is also compared with [a plain model](tests/model.tests), with 1 to 134 boards.
 
