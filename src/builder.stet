@@ -81,8 +81,7 @@ pub unique type Builder {
 
   claim every method except [open] { @last_opened == old @last_opened }
 
-  // An event and its accepted fragments only leave by `finish`, which gives the caller their
-  // record.
+  // An event and its accepted fragments only leave by `finish`, which returns their record.
   claim every method except [finish] {
     every event in old @open_events {
       @open_events.has(event) and every board in 0..@boards.size {
@@ -356,7 +355,10 @@ pub fn Builder.finish(edit self, event: u64) -> Record? {
   edit bucket = @buckets.get(key) else return none
   draft = bucket.remove(try bucket.find_where(each => each.event == event))
   if bucket.is_empty() { @buckets.swap_remove(key) }
-  @open_events.remove(@open_events.partition_point(other => other < event))
+
+  position = @open_events.partition_point(other => other < event)
+  prove @open_events.get(position) == event  // The list is sorted, and it has the event.
+  @open_events.remove(position)
   draft.finish()
 }
 
