@@ -1,5 +1,5 @@
 // Pins down what happens to a fragment whose own event isn't open, while one that's a lap of its
-// counter away is. README.md warns of each case, and NOTES.md asks the owner about them.
+// counter away is. The board has no clock, and README.md warns of each case.
 
 import eventrecords { Board, Builder, Fragment, Reading }
 
