@@ -226,6 +226,7 @@ pub fn Builder.place(edit self, fragment: Fragment) -> Placed fails Rejection {
   }
 
   board = @boards.get(fragment.board) else fail :unknown_board
+  if fragment.stamp is not none { fail :unexpected_stamp }
   if board.counter_for(fragment.counter) != fragment.counter { fail :counter_too_wide }
   if fragment.readings.count() > board.max_readings { fail :too_many_readings }
 
@@ -242,7 +243,8 @@ pub fn Builder.place(edit self, fragment: Fragment) -> Placed fails Rejection {
 // event is the only open one that it could mean.
 spec fn Builder.belongs_in(self, event: u64, fragment: Fragment) -> Bool {
   board = @boards.get(fragment.board) else return false
-  fragment.readings.payload.size <= 8 * board.max_readings
+  fragment.stamp is none
+    and fragment.readings.payload.size <= 8 * board.max_readings
     and @open_events.has(event)
     and @sent(event, fragment.board) is none
     and every other in @open_events {
@@ -267,6 +269,7 @@ spec fn Builder.has_every_board(self, event: u64) -> Bool {
 
 spec fn Builder.is_first_fault(self, reason: Rejection, fragment: Fragment) -> Bool {
   board = @boards.get(fragment.board) else return reason is :unknown_board
+  if fragment.stamp is not none { return reason is :unexpected_stamp }
   if fragment.counter >= 1 << board.counter_bits { return reason is :counter_too_wide }
   if fragment.readings.payload.size > 8 * board.max_readings { return reason is :too_many_readings }
 

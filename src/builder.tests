@@ -77,6 +77,7 @@ test "a fragment has to suit its board" {
   expect builder.send(2, 0) fails :unknown_board
   expect builder.send(narrow, 16) fails :counter_too_wide
   expect builder.send(narrow, 0, count: 3) fails :too_many_readings
+  expect builder.add(Fragment.encode(narrow, 0, :big, [], stamp: 0)) fails :unexpected_stamp
   expect builder.add([]) fails :truncated
   expect builder.send(narrow, 0, count: 2).event == 16
 }

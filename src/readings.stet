@@ -121,6 +121,15 @@ internal fn ByteOrder.load32(self, bytes: [u8], at: Size) -> u32 {
   }
 }
 
+internal fn ByteOrder.load64(self, bytes: [u8], at: Size) -> u64 {
+  require at + 8 <= bytes.size
+
+  match self {
+    :little => bytes.load_le64(at)
+    :big => bytes.load_be64(at)
+  }
+}
+
 internal fn ByteOrder.put16(self, edit bytes: List<u8>, number: u16) {
   match self {
     :little => bytes.put_le16(number)
@@ -132,5 +141,12 @@ internal fn ByteOrder.put32(self, edit bytes: List<u8>, number: u32) {
   match self {
     :little => bytes.put_le32(number)
     :big => bytes.put_be32(number)
+  }
+}
+
+internal fn ByteOrder.put64(self, edit bytes: List<u8>, number: u64) {
+  match self {
+    :little => bytes.put_le64(number)
+    :big => bytes.put_be64(number)
   }
 }

@@ -5,6 +5,7 @@ pub type Rejection =
   | truncated
   | trailing_bytes
   | unknown_board
+  | unexpected_stamp
   | counter_too_wide
   | too_many_readings
   | no_open_event
@@ -18,6 +19,7 @@ Rejection is Shown {
       :truncated => "the fragment is cut short"
       :trailing_bytes => "the fragment is longer than its header says"
       :unknown_board => "the detector has no such board"
+      :unexpected_stamp => "the fragment has a stamp, but its board has no clock"
       :counter_too_wide => "the counter doesn't fit in the board's counter_bits"
       :too_many_readings => "the fragment has more than the board's max_readings"
       :no_open_event => "no open event has that counter"
