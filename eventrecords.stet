@@ -21,6 +21,7 @@ pub type Builder = builder.Builder
 pub type Board = builder.Board
 pub type CounterBits = builder.CounterBits
 pub type OutOfOrder = builder.OutOfOrder
+pub type BadTime = builder.BadTime
 pub type Placed = builder.Placed
 pub type Rejection = rejection.Rejection
 

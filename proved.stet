@@ -8,8 +8,14 @@ must not panic
 
 import ./eventrecords { Builder, ByteOrder, Fragment, Readings, RecordView }
 
-pub fn assemble_anything(edit builder: Builder, opened: u64, bytes: [u8], finished: u64) {
-  builder.open(opened) catch _ {}
+pub fn assemble_anything(
+  edit builder: Builder,
+  opened: u64,
+  time: u64?,
+  bytes: [u8],
+  finished: u64,
+) {
+  builder.open(opened, time) catch _ {}
   _ = builder.add(bytes) catch _ {}
   if builder.finish(finished) is some(record) {
     read_everything(record.view())
@@ -31,7 +37,7 @@ pub fn place_anything(
 pub fn load_anything(bytes: [u8]) { read_everything(RecordView.parse(bytes).0) }
 
 fn read_everything(view: RecordView) {
-  _ = (view.event(), view.missing_bitmap(), view.missing_boards())
+  _ = (view.event(), view.time(), view.missing_bitmap(), view.missing_boards())
   for board in 0..view.board_count {
     :lit(readings) = view.readout(board) else continue
     _ = readings.list()

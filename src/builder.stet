@@ -49,6 +49,17 @@ OutOfOrder is Shown {
   fn text(self) -> Text { "a new event's number has to be higher than {@last_opened}" }
 }
 
+// Why an event's time was refused. `not_after` has the last time that was given.
+pub type BadTime = not_after(u64)
+
+BadTime is Shown {
+  fn text(self) -> Text {
+    match self {
+      :not_after(last) => "a new event's time has to be later than {last}"
+    }
+  }
+}
+
 // It's unique because a copy could put a fragment in a second record.
 pub unique type Builder {
   boards: List<Board>,
@@ -57,6 +68,7 @@ pub unique type Builder {
   // The numbers of the open events, oldest first.
   pub readonly open_events: List<u64> = [],
   last_opened: u64? = none,
+  last_time: u64? = none,
   // The open events, by what the narrowest counter shows for them. Every counter has those bits, so
   // every event that a fragment could mean is in one bucket, and is usually alone there.
   buckets: Map<u64, List<Draft>> = Map(),
@@ -79,7 +91,9 @@ pub unique type Builder {
     }
   }
 
-  claim every method except [open] { @last_opened == old @last_opened }
+  claim every method except [open] {
+    @last_opened == old @last_opened and @last_time == old @last_time
+  }
 
   // An event and its accepted fragments only leave by `finish`, which returns their record.
   claim every method except [finish] {
@@ -88,6 +102,12 @@ pub unique type Builder {
         (old self).sent(event, board) is none
           or @sent(event, board) == (old self).sent(event, board)
       }
+    }
+  }
+
+  claim every method {
+    every event in old @open_events {
+      if @open_events.has(event) { @time_of(event) == (old self).time_of(event) }
     }
   }
 
@@ -138,6 +158,8 @@ spec fn Builder.sent(self, event: u64, board: Int) -> ([u8], ByteOrder)? {
   (try @draft(event)).sent(board)
 }
 
+spec fn Builder.time_of(self, event: u64) -> u64? { (try @draft(event)).time }
+
 spec fn Builder.draft(self, event: u64) -> Draft? {
   (try @buckets.get(@bucket_of(event))).first_where(draft => draft.event == event)
 }
@@ -146,7 +168,8 @@ spec fn Builder.draft(self, event: u64) -> Draft? {
 pub fn Builder.new(boards: [Board]) -> Builder {
   require 1 <= boards.size <= max_boards
 
-  claim result.open_events.is_empty() and result.boards == boards and result.last_opened is none
+  claim result.open_events.is_empty() and result.boards == boards
+  claim result.last_opened is none and result.last_time is none
 
   narrowest = boards.min_by(board => board.counter_bits) else never
   Builder {
@@ -156,10 +179,21 @@ pub fn Builder.new(boards: [Board]) -> Builder {
   }
 }
 
-// Numbers may be skipped, but they have to rise, so that no event gets two records.
-pub fn Builder.open(edit self, event: u64) fails OutOfOrder {
-  claim fails == (old @last_opened is some(last) and event <= last)
-  claim if fails refusal { refusal.last_opened == @last_opened }
+// Numbers may be skipped, but they have to rise, so that no event gets two records. The time is
+// its trigger's, in ticks, and times have to rise too.
+pub fn Builder.open(edit self, event: u64, time: u64? = none) fails OutOfOrder | BadTime {
+  claim if old @last_opened is some(last) and event <= last {
+    fails OutOfOrder(refusal) and refusal.last_opened == last
+  } else if time is some(ticks) and old @last_time is some(last) and ticks <= last {
+    fails BadTime(refusal) and refusal == :not_after(last)
+  } else {
+    succeeds
+  }
+
+  claim if succeeds {
+    @time_of(event) == time and @last_time == (time else old @last_time)
+  }
+
   claim if succeeds {
     @open_events == old @open_events + [event] and @last_opened == event
   } else {
@@ -173,11 +207,16 @@ pub fn Builder.open(edit self, event: u64) fails OutOfOrder {
   claim every other in old @open_events { identical(@draft(other), (old self).draft(other)) }
 
   if @last_opened is some(last_opened) and event <= last_opened { fail OutOfOrder { last_opened } }
-  draft = Draft.new(event, @boards.size, @block_size, @spares.pop())
+  if time is some(ticks) and @last_time is some(last) and ticks <= last {
+    fail BadTime.not_after(last)
+  }
+
+  draft = Draft.new(event, @boards.size, @block_size, @spares.pop(), time)
   proof fits_largest_record(draft, limits_of(@boards))
   @buckets.get_or_insert(@bucket_of(event), []).push(draft)
   @open_events.push(event)
   @last_opened = event
+  @last_time = time else @last_time
 }
 
 // Adds a fragment as it came from its board.
@@ -347,6 +386,7 @@ pub fn Builder.finish(edit self, event: u64) -> Record? {
 
   claim if result is some(record) {
     record.view().event() == event
+      and record.view().time() == (old self).time_of(event)
       and record.view().board_count == @boards.size
       and record.bytes.size <= @block_size
       and every board in 0..@boards.size { record.shows(board, (old self).sent(event, board)) }

@@ -1,4 +1,5 @@
 import ./readings { Reading }
+import ./record { RecordView }
 
 const narrow: u16 = 0
 const wide: u16 = 1
@@ -108,4 +109,23 @@ test "a recycled record leaves nothing of its event behind" {
 
   expect builder.send(wide, 4) == fresh.send(wide, 4)
   expect (try builder.finish(4)).bytes == (try fresh.finish(4)).bytes
+}
+
+test "a record gives its event's time, fresh or saved" {
+  time: u64? = each(none, 0, 1000, u64.max_value())
+  var builder = builder_with([])
+  builder.open(3, time)
+  record = try builder.finish(3)
+  expect record.view().time() == time and RecordView.parse(record.bytes).0.time() == time
+}
+
+test "times have to rise, even past events that are finished or have no time" {
+  var builder = builder_with([])
+  builder.open(3, time: 1000)
+  _ = builder.finish(3)
+  builder.open(4)
+  expect builder.open(5, time: each(999, 1000)) fails :not_after(1000)
+  expect builder.open(4, time: each(999, 2000)) fails OutOfOrder { last_opened: 4 }
+  builder.open(5, time: 1001)
+  expect builder.open_events == [4, 5]
 }

@@ -5,6 +5,7 @@ part of record
 
 pub type Draft {
   pub readonly event: u64,
+  pub readonly time: u64?,
   block: List<u8>,
   entries: List<Entry>,
   pub readonly missing_count: Size,
@@ -66,8 +67,9 @@ pub fn Draft.new(
   board_count: BoardCount,
   capacity: Size,
   take spare: Record? = none,
+  time: u64? = none,
 ) -> Draft {
-  claim result.event == event and result.board_count() == board_count
+  claim result.event == event and result.time == time and result.board_count() == board_count
   claim every board in 0..board_count { result.sent(board) is none }
 
   var block = match take spare {
@@ -80,6 +82,7 @@ pub fn Draft.new(
   block.grow_to(payloads_start(board_count), 0)
   Draft {
     event,
+    time,
     block,
     entries: List.filled(board_count, silent_entry),
     missing_count: board_count,
@@ -97,7 +100,7 @@ pub fn Draft.is_missing(self, board: u16) -> Bool {
 pub fn Draft.add(edit self, board: u16, readings: Readings) {
   require board < @board_count(), @is_missing(board), readings.count() <= u32.max_value()
 
-  claim @event == old @event and @board_count() == (old self).board_count()
+  claim @event == old @event and @time == old @time and @board_count() == (old self).board_count()
   claim @sent(board) == (readings.payload, readings.order)
   claim every other in 0..@board_count() {
     other == board or @sent(other) == (old self).sent(other)
@@ -114,17 +117,19 @@ pub fn Draft.add(edit self, board: u16, readings: Readings) {
 
 pub fn Draft.finish(take self) -> Record {
   claim result.view().event() == @event and result.view().board_count == @board_count()
+  claim result.view().time() == @time
   claim result.bytes.size == @size()
   claim every board in 0..@board_count() { result.shows(board, @sent(board)) }
 
   board_count = @board_count()
-  Draft { event, block, entries, .. } = take self
+  Draft { event, time, block, entries, .. } = take self
   spec unfinished = block
   var bytes = block
-  bytes[..4].copy_from(magic)
+  bytes[..4].copy_from(if time is none { untimed_magic } else { timed_magic })
   bytes.store_le32(4, u32(board_count))
   bytes.store_le64(8, event)
   bytes.store_le64(16, u64(bytes.size))
+  if time is some(ticks) { bytes.store_le64(24, ticks) }
   prove has_header(bytes, board_count)
   store_bitmap(edit bytes, entries)
   prove has_header(bytes, board_count)

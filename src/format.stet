@@ -18,12 +18,12 @@ spec fn is_record(bytes: [u8], board_count: BoardCount) -> Bool {
 }
 
 spec fn has_header(bytes: [u8], board_count: Int) -> Bool {
-  appears_at(bytes, "EVR1", 0)
+  is_untimed = appears_at(bytes, "EVR1", 0) and bytes.le64(24) == 0
+  (is_untimed or appears_at(bytes, "EVT2", 0))
     and bytes.le32(4) is some(count)
     and count == board_count
     and bytes.le64(16) is some(size)
     and size == bytes.size
-    and bytes.le64(24) == 0
 }
 
 // Whether just the silent boards' bits are set.

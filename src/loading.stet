@@ -8,7 +8,7 @@ pub type Damage = not_a_record | truncated | bad_header | bad_directory | bad_bi
 Damage is Shown {
   fn text(self) -> Text {
     match self {
-      :not_a_record => "the bytes don't begin with {magic}"
+      :not_a_record => "the bytes don't begin with {untimed_magic} or {timed_magic}"
       :truncated => "the record is cut short"
       :bad_header => "the record's header has an impossible size, number of boards or padding"
       :bad_directory => "the record's directory doesn't describe its payloads"
@@ -24,11 +24,12 @@ pub fn RecordView.parse(bytes: [u8]) -> (RecordView, [u8]) fails Damage {
   claim if fails :truncated { bytes.size < 32 or bytes.size < bytes.load_le64(16) }
 
   if bytes.size < header_size { fail :truncated }
-  if not bytes.starts_with(magic) { fail :not_a_record }
+  if not bytes.starts_with(untimed_magic) and not has_time(bytes) { fail :not_a_record }
 
   board_count = BoardCount.of(bytes.load_le32(4)) else fail :bad_header
   size = Size.of(bytes.load_le64(16)) else fail :bad_header
-  if size < payloads_start(board_count) or not is_zero_padded(bytes, 24) { fail :bad_header }
+  if size < payloads_start(board_count) { fail :bad_header }
+  if not has_time(bytes) and not is_zero_padded(bytes, 24) { fail :bad_header }
   if size > bytes.size { fail :truncated }
 
   block = bytes[..size]

@@ -1,10 +1,11 @@
 // An event's record, which is one block of bytes. It has four sections, and each of them, like each
 // payload, is padded with zeros to a multiple of 16 bytes. Only the payloads can be big-endian.
 //
-//   header      0  "EVR1"
+//   header      0  "EVR1", or "EVT2" if the event has a time
 //               4  u32  how many boards there are
 //               8  u64  the event's number
 //              16  u64  the size of the whole record
+//              24  u64  the event's time, or 0 in "EVR1"
 //   bitmap         a u64 for each 64 boards. Bit b % 64 of word b / 64 is set if board b is missing
 //   directory      16 bytes for each board, in the order of their numbers:
 //               0  u64  its payload's offset from the start of the record, or 0 if it was silent
@@ -18,7 +19,10 @@ must not panic
 
 import ./readings { ByteOrder, Readings, reading_size }
 
-const magic = "EVR1"
+// These differ in two bytes, so that one damaged byte can't turn one kind into another.
+const untimed_magic = "EVR1"
+const timed_magic = "EVT2"
+
 const alignment = 16
 const header_size = 32
 const entry_size = 16
@@ -47,6 +51,13 @@ pub fn RecordView.event(self) -> u64 {
   claim result == @bytes.le64(8)
 
   @bytes.load_le64(8)
+}
+
+// Returns the time that the event was opened with, if it had one.
+pub fn RecordView.time(self) -> u64? {
+  claim result == if appears_at(@bytes, "EVR1", 0) { none } else { @bytes.le64(24) }
+
+  if has_time(@bytes) { @bytes.load_le64(24) } else { none }
 }
 
 pub fn RecordView.readout(self, board: Int) -> Readout {
@@ -105,6 +116,8 @@ pub fn RecordView.missing_boards(self) -> List<Int> {
 
   missing
 }
+
+fn has_time(bytes: [u8]) -> Bool { bytes.starts_with(timed_magic) }
 
 // A board's line in the directory.
 type Entry { offset: u64, count: u32, state: u32 }

@@ -29,6 +29,13 @@ test "the format, worked by hand" {
   expect sample_record().bytes == rows.flatten()
 }
 
+test "a time only changes the header" {
+  var expected = Draft.new(9, 4, 0).finish().bytes
+  expected[..4].copy_from("EVT2")
+  expected[24..32].copy_from([8, 7, 6, 5, 4, 3, 2, 1])
+  expect Draft.new(9, 4, 0, time: 0x0102_0304_0506_0708).finish().bytes == expected
+}
+
 test "silent, dark and lit boards all read differently" {
   record = sample_record()
   view = record.view()
