@@ -39,6 +39,7 @@ pub fn load_anything(bytes: [u8]) { read_everything(RecordView.parse(bytes).0) }
 fn read_everything(view: RecordView) {
   _ = (view.event(), view.time(), view.missing_bitmap(), view.missing_boards())
   for board in 0..view.board_count {
+    _ = view.stamp(board)
     :lit(readings) = view.readout(board) else continue
     _ = readings.list()
     for _ in readings.iter() {}

@@ -122,6 +122,7 @@ pub unique type Builder {
       low_bits(draft.event, @bucket_bits) == key
         and @open_events.has(draft.event)
         and draft.board_count() == @boards.size
+        and not draft.with_stamps
         and every earlier in 0..at { bucket[earlier].event < draft.event }
     }
   }
@@ -139,7 +140,7 @@ pub unique type Builder {
   }
 
   // No block outgrows the room that's reserved for it, which would copy its payloads again.
-  claim @block_size == size_with(limits_of(@boards))
+  claim @block_size == size_with(limits_of(@boards), false)
   claim every _, bucket in @buckets {
     every draft in bucket {
       draft.is_within(limits_of(@boards)) and draft.size() <= @block_size
@@ -153,8 +154,8 @@ spec fn Builder.is_closed(self, event: u64) -> Bool {
   @last_opened is some(last) and event <= last and not @open_events.has(event)
 }
 
-// The payload that an open event has from a board, and its byte order.
-spec fn Builder.sent(self, event: u64, board: Int) -> ([u8], ByteOrder)? {
+// The payload that an open event has from a board, its byte order and its stamp.
+spec fn Builder.sent(self, event: u64, board: Int) -> ([u8], ByteOrder, u64?)? {
   (try @draft(event)).sent(board)
 }
 
@@ -293,7 +294,8 @@ spec fn Builder.belongs_in(self, event: u64, fragment: Fragment) -> Bool {
 
 // Whether a fragment is in its board's place in an event, and every other place is as it was.
 spec fn Builder.has_gained_only(self, before: Builder, event: u64, fragment: Fragment) -> Bool {
-  @sent(event, fragment.board) == (fragment.readings.payload, fragment.readings.order)
+  @sent(event, fragment.board)
+      == (fragment.readings.payload, fragment.readings.order, fragment.stamp)
     and every other in @open_events {
       every board in 0..@boards.size {
         (other == event and board == fragment.board)

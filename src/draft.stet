@@ -6,29 +6,32 @@ part of record
 pub type Draft {
   pub readonly event: u64,
   pub readonly time: u64?,
+  pub readonly with_stamps: Bool,
   block: List<u8>,
   entries: List<Entry>,
   pub readonly missing_count: Size,
 } where 1 <= entries.size <= max_boards
   claim @missing_count == @entries.count(entry => entry.is_silent())
-  claim @block.size >= payloads_start(@entries.size) and @block.size % 16 == 0
-  claim is_laid_out(@entries, payloads_start(@entries.size), @block.size)
+  claim @block.size >= payloads_start(@entries.size, @with_stamps) and @block.size % 16 == 0
+  claim is_laid_out(@entries, payloads_start(@entries.size, @with_stamps), @block.size)
   claim has_payload_padding(@block, @entries)
-  claim every at in 0..payloads_start(@entries.size) { @block[at] == 0 }
+  claim every at in 0..directory_end(@entries.size) { @block[at] == 0 }
+  claim if @with_stamps { @time is not none and has_stamp_slots(@block, @entries) }
 
-// The payload that a board sent, and its byte order.
-pub spec fn Draft.sent(self, board: Int) -> ([u8], ByteOrder)? {
+// The payload that a board sent, its byte order and its stamp.
+pub spec fn Draft.sent(self, board: Int) -> ([u8], ByteOrder, u64?)? {
   entry = try @entries.get(board)
   if entry.state == 0 { return none }
   order: ByteOrder = if entry.state == 2 { :big } else { :little }
-  (@block[Int(entry.offset)..Int(entry.offset) + 8 * entry.count], order)
+  stamp: u64? = if @with_stamps { load_stamp(@block, @entries.size, board) } else { none }
+  (@block[Int(entry.offset)..Int(entry.offset) + 8 * entry.count], order, stamp)
 }
 
 // The size of a record whose boards sent these numbers of readings.
-pub spec fn size_with(counts: [u32]) -> Int {
+pub spec fn size_with(counts: [u32], with_stamps: Bool) -> Int {
   require 1 <= counts.size <= max_boards
 
-  payloads_start(counts.size) + counts.sum(room_for)
+  payloads_start(counts.size, with_stamps) + counts.sum(room_for)
 }
 
 pub spec fn Draft.size(self) -> Int { @block.size }
@@ -41,18 +44,19 @@ pub spec fn Draft.is_within(self, max_readings: [u32]) -> Bool {
 pub proof fn fits_largest_record(draft: Draft, max_readings: [u32]) {
   require draft.is_within(max_readings)
 
-  claim draft.size() <= size_with(max_readings)
+  claim draft.size() <= size_with(max_readings, draft.with_stamps)
 }
 
 // Returns the size of a record in which each board has sent as many readings as it can.
-pub fn largest_record(max_readings: [u32]) -> Size {
+pub fn largest_record(max_readings: [u32], with_stamps: Bool = false) -> Size {
   require 1 <= max_readings.size <= max_boards
 
-  claim result == size_with(max_readings)
+  claim result == size_with(max_readings, with_stamps)
 
-  var size = payloads_start(max_readings.size)
+  start = payloads_start(max_readings.size, with_stamps)
+  var size = start
   for board, count in max_readings {
-    invariant size == payloads_start(max_readings.size) + max_readings[..board].sum(room_for)
+    invariant size == start + max_readings[..board].sum(room_for)
 
     size += (Int(count) * reading_size).round_up(alignment)
   }
@@ -68,7 +72,11 @@ pub fn Draft.new(
   capacity: Size,
   take spare: Record? = none,
   time: u64? = none,
+  with_stamps: Bool = false,
 ) -> Draft {
+  require time is not none or not with_stamps
+
+  claim result.with_stamps == with_stamps
   claim result.event == event and result.time == time and result.board_count() == board_count
   claim every board in 0..board_count { result.sent(board) is none }
 
@@ -79,10 +87,11 @@ pub fn Draft.new(
 
   block.clear()
   block.reserve_exact(capacity)
-  block.grow_to(payloads_start(board_count), 0)
+  block.grow_to(payloads_start(board_count, with_stamps), 0)
   Draft {
     event,
     time,
+    with_stamps,
     block,
     entries: List.filled(board_count, silent_entry),
     missing_count: board_count,
@@ -97,11 +106,13 @@ pub fn Draft.is_missing(self, board: u16) -> Bool {
   @entries[board].is_silent()
 }
 
-pub fn Draft.add(edit self, board: u16, readings: Readings) {
+pub fn Draft.add(edit self, board: u16, readings: Readings, stamp: u64? = none) {
   require board < @board_count(), @is_missing(board), readings.count() <= u32.max_value()
+  require stamp is none or @with_stamps
 
   claim @event == old @event and @time == old @time and @board_count() == (old self).board_count()
-  claim @sent(board) == (readings.payload, readings.order)
+  claim @with_stamps == old @with_stamps
+  claim @sent(board) == (readings.payload, readings.order, stamp)
   claim every other in 0..@board_count() {
     other == board or @sent(other) == (old self).sent(other)
   }
@@ -111,6 +122,7 @@ pub fn Draft.add(edit self, board: u16, readings: Readings) {
   state = if readings.order is :big { big_endian } else { little_endian }
   @entries[board] = Entry { offset: u64(@block.size), count: u32(readings.count()), state }
   @missing_count -= 1
+  if stamp is some(ticks) { store_stamp(edit @block, @entries.size, board, ticks) }
   @block.extend(readings.payload)
   @block.grow_to(@block.size.round_up(alignment), 0)
 }
@@ -122,10 +134,18 @@ pub fn Draft.finish(take self) -> Record {
   claim every board in 0..@board_count() { result.shows(board, @sent(board)) }
 
   board_count = @board_count()
-  Draft { event, time, block, entries, .. } = take self
+  Draft { event, time, with_stamps, block, entries, .. } = take self
   spec unfinished = block
   var bytes = block
-  bytes[..4].copy_from(if time is none { untimed_magic } else { timed_magic })
+  magic = if with_stamps {
+    stamped_magic
+  } else if time is none {
+    untimed_magic
+  } else {
+    timed_magic
+  }
+
+  bytes[..4].copy_from(magic)
   bytes.store_le32(4, u32(board_count))
   bytes.store_le64(8, event)
   bytes.store_le64(16, u64(bytes.size))
@@ -142,7 +162,7 @@ pub fn Draft.finish(take self) -> Record {
     store_entry(edit bytes, board_count, board, entry)
   }
 
-  prove bytes[payloads_start(board_count)..] == unfinished[payloads_start(board_count)..]
+  prove bytes[directory_end(board_count)..] == unfinished[directory_end(board_count)..]
   prove directory_of(bytes, board_count) == entries
   prove has_bitmap(bytes, entries)
   prove has_payload_padding(bytes, entries)
@@ -150,27 +170,29 @@ pub fn Draft.finish(take self) -> Record {
 }
 
 // Whether a record shows just what a board sent, at an aligned offset, or else shows it as missing.
-pub spec fn Record.shows(self, board: Int, sent: ([u8], ByteOrder)?) -> Bool {
+pub spec fn Record.shows(self, board: Int, sent: ([u8], ByteOrder, u64?)?) -> Bool {
   0 <= board < @board_count
     and @bytes.size % 16 == 0
     and load_entry(@bytes, @board_count, board).offset % 16 == 0
     and is_marked_missing(@bytes, board) == (sent is none)
     and match @view().readout(board) {
-      :silent => sent is none
-      :dark => sent is some((payload, _)) and payload.size == 0
-      :lit(readings) => readings.count() > 0 and sent == (readings.payload, readings.order)
+      :silent => sent is none and @view().stamp(board) is none
+      :dark =>
+        sent is some((payload, _, stamp)) and payload.size == 0 and stamp == @view().stamp(board)
+      :lit(readings) =>
+        readings.count() > 0 and sent == (readings.payload, readings.order, @view().stamp(board))
     }
 }
 
 fn store_bitmap(edit bytes: [u8], entries: [Entry]) {
-  require 1 <= entries.size <= max_boards, payloads_start(entries.size) <= bytes.size
+  require 1 <= entries.size <= max_boards, directory_end(entries.size) <= bytes.size
   proved require every at in header_size..directory_start(entries.size) { bytes[at] == 0 }
 
-  spec payloads = payloads_start(entries.size)
+  spec end = directory_end(entries.size)
 
   claim has_bitmap(bytes, entries)
   claim bytes[..header_size] == (old bytes)[..header_size]
-  claim bytes[payloads..] == (old bytes)[payloads..]
+  claim bytes[end..] == (old bytes)[end..]
 
   for word in 0..bitmap_words(entries.size) {
     invariant every board in 0..64 * word {

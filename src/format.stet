@@ -9,17 +9,19 @@ spec fn begins_with_record(bytes: [u8]) -> Bool {
 }
 
 spec fn is_record(bytes: [u8], board_count: BoardCount) -> Bool {
-  if not payloads_start(board_count) <= bytes.size <= 1 << 48 { return false }
+  start = payloads_start(board_count, appears_at(bytes, "EVS3", 0))
+  if not start <= bytes.size <= 1 << 48 { return false }
   entries = directory_of(bytes, board_count)
   has_header(bytes, board_count)
     and has_bitmap(bytes, entries)
-    and is_laid_out(entries, payloads_start(board_count), bytes.size)
+    and (not appears_at(bytes, "EVS3", 0) or has_stamp_slots(bytes, entries))
+    and is_laid_out(entries, start, bytes.size)
     and has_payload_padding(bytes, entries)
 }
 
 spec fn has_header(bytes: [u8], board_count: Int) -> Bool {
   is_untimed = appears_at(bytes, "EVR1", 0) and bytes.le64(24) == 0
-  (is_untimed or appears_at(bytes, "EVT2", 0))
+  (is_untimed or appears_at(bytes, "EVT2", 0) or appears_at(bytes, "EVS3", 0))
     and bytes.le32(4) is some(count)
     and count == board_count
     and bytes.le64(16) is some(size)
@@ -34,12 +36,21 @@ spec fn has_bitmap(bytes: [u8], entries: [Entry]) -> Bool {
   }
 }
 
+// Whether each board's slot is all zeros, or else has the stamp of a board that reported.
+spec fn has_stamp_slots(bytes: [u8], entries: [Entry]) -> Bool {
+  1 <= entries.size <= max_boards and every board, entry in entries {
+    at = directory_end(entries.size) + 16 * board
+    (bytes.le64(at) == 0 and bytes.le64(at + 8) == 0)
+      or (bytes.le64(at + 8) == 1 and entry.state != 0)
+  }
+}
+
 spec fn has_payload_padding(bytes: [u8], entries: [Entry]) -> Bool {
   every entry in entries { entry.count % 2 == 0 or bytes.le64(entry.end() - 8) == 0 }
 }
 
 spec fn directory_of(bytes: [u8], board_count: BoardCount) -> [Entry] {
-  require payloads_start(board_count) <= bytes.size <= 1 << 48
+  require directory_end(board_count) <= bytes.size <= 1 << 48
 
   range_list(0, board_count).map(board => load_entry(bytes, board_count, board))
 }

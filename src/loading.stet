@@ -3,16 +3,18 @@
 
 part of record
 
-pub type Damage = not_a_record | truncated | bad_header | bad_directory | bad_bitmap
+pub type Damage = not_a_record | truncated | bad_header | bad_directory | bad_bitmap | bad_stamps
 
 Damage is Shown {
   fn text(self) -> Text {
     match self {
-      :not_a_record => "the bytes don't begin with {untimed_magic} or {timed_magic}"
+      :not_a_record =>
+        "the bytes don't begin with {untimed_magic}, {timed_magic} or {stamped_magic}"
       :truncated => "the record is cut short"
       :bad_header => "the record's header has an impossible size, number of boards or padding"
       :bad_directory => "the record's directory doesn't describe its payloads"
       :bad_bitmap => "the record's bitmap and directory disagree about which boards are missing"
+      :bad_stamps => "the record has a malformed stamp, or one for a silent board"
     }
   }
 }
@@ -28,7 +30,8 @@ pub fn RecordView.parse(bytes: [u8]) -> (RecordView, [u8]) fails Damage {
 
   board_count = BoardCount.of(bytes.load_le32(4)) else fail :bad_header
   size = Size.of(bytes.load_le64(16)) else fail :bad_header
-  if size < payloads_start(board_count) { fail :bad_header }
+  start = payloads_start(board_count, has_stamps(bytes))
+  if size < start { fail :bad_header }
   if not has_time(bytes) and not is_zero_padded(bytes, 24) { fail :bad_header }
   if size > bytes.size { fail :truncated }
 
@@ -36,7 +39,7 @@ pub fn RecordView.parse(bytes: [u8]) -> (RecordView, [u8]) fails Damage {
   entries = List.filled_by(board_count, board => load_entry(block, board_count, board))
   prove entries == directory_of(block, board_count)
   if not entries.all(entry => entry.fits(size)) { fail :bad_directory }
-  if not are_end_to_end(entries, payloads_start(board_count), size) { fail :bad_directory }
+  if not are_end_to_end(entries, start, size) { fail :bad_directory }
 
   // A count that's one too low would otherwise hide a reading in the padding.
   if not entries.all(entry => is_zero_padded(block, Int(entry.offset) + entry.payload_size())) {
@@ -44,6 +47,7 @@ pub fn RecordView.parse(bytes: [u8]) -> (RecordView, [u8]) fails Damage {
   }
 
   if not bitmap_matches(block, entries) { fail :bad_bitmap }
+  if has_stamps(block) and not stamps_match(block, entries) { fail :bad_stamps }
   (RecordView { bytes: block, board_count }, bytes[size..])
 }
 
@@ -64,7 +68,7 @@ pub proof fn partial_record_is_truncated(record: Record, size: Size) {
 }
 
 fn bitmap_matches(bytes: [u8], entries: [Entry]) -> Bool {
-  require 1 <= entries.size <= max_boards, payloads_start(entries.size) <= bytes.size
+  require 1 <= entries.size <= max_boards, directory_end(entries.size) <= bytes.size
 
   claim result == has_bitmap(bytes, entries)
 
@@ -85,6 +89,25 @@ fn bitmap_matches(bytes: [u8], entries: [Entry]) -> Bool {
   }
 
   is_zero_padded(bytes, header_size + 8 * words)
+}
+
+fn stamps_match(bytes: [u8], entries: [Entry]) -> Bool {
+  require 1 <= entries.size <= max_boards, payloads_start(entries.size, true) <= bytes.size
+
+  claim result == has_stamp_slots(bytes, entries)
+
+  for board, entry in entries {
+    at = stamp_slot(entries.size, board)
+    is_valid = match bytes.load_le64(at + 8) {
+      0 => bytes.load_le64(at) == 0
+      1 => not entry.is_silent()
+      else => false
+    }
+
+    if not is_valid { return false }
+  }
+
+  true
 }
 
 // Every part of a record ends at a multiple of 8 bytes, so its padding is one word or nothing.

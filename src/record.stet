@@ -1,7 +1,7 @@
-// An event's record, which is one block of bytes. It has four sections, and each of them, like each
-// payload, is padded with zeros to a multiple of 16 bytes. Only the payloads can be big-endian.
+// An event's record, which is one block of bytes. Each of its sections, like each payload, is
+// padded with zeros to a multiple of 16 bytes. Only the payloads can be big-endian.
 //
-//   header      0  "EVR1", or "EVT2" if the event has a time
+//   header      0  "EVR1", or "EVT2" if the event has a time, or "EVS3" if it has stamps too
 //               4  u32  how many boards there are
 //               8  u64  the event's number
 //              16  u64  the size of the whole record
@@ -11,6 +11,9 @@
 //               0  u64  its payload's offset from the start of the record, or 0 if it was silent
 //               8  u32  how many readings it sent
 //              12  u32  0 if it was silent, 1 if it's little-endian and 2 if it's big-endian
+//   stamps         only in "EVS3", 16 bytes for each board, in the order of their numbers:
+//               0  u64  its stamp, or 0 if it has none
+//               8  u64  1 if it has a stamp, and otherwise 0. A silent board has none
 //   payloads       as the boards sent them, in the order that they arrived
 
 part draft, format, loading, proofs/loading
@@ -22,10 +25,12 @@ import ./readings { ByteOrder, Readings, reading_size }
 // These differ in two bytes, so that one damaged byte can't turn one kind into another.
 const untimed_magic = "EVR1"
 const timed_magic = "EVT2"
+const stamped_magic = "EVS3"
 
 const alignment = 16
 const header_size = 32
 const entry_size = 16
+const stamp_slot_size = 16
 
 // A fragment has 16 bits for its board's number.
 pub const max_boards = 1 << 16
@@ -58,6 +63,24 @@ pub fn RecordView.time(self) -> u64? {
   claim result == if appears_at(@bytes, "EVR1", 0) { none } else { @bytes.le64(24) }
 
   if has_time(@bytes) { @bytes.load_le64(24) } else { none }
+}
+
+// Returns the stamp of the fragment that landed, or none if the board is silent or has no clock.
+pub fn RecordView.stamp(self, board: Int) -> u64? {
+  require 0 <= board < @board_count
+
+  spec at = directory_end(@board_count) + 16 * board
+
+  claim result
+    == if appears_at(@bytes, "EVS3", 0) and @bytes.le64(at + 8) == 1 {
+      @bytes.le64(at)
+    } else {
+      none
+    }
+
+  claim if result is not none { @time() is not none and @readout(board) is not :silent }
+
+  if has_stamps(@bytes) { load_stamp(@bytes, @board_count, board) } else { none }
 }
 
 pub fn RecordView.readout(self, board: Int) -> Readout {
@@ -117,7 +140,9 @@ pub fn RecordView.missing_boards(self) -> List<Int> {
   missing
 }
 
-fn has_time(bytes: [u8]) -> Bool { bytes.starts_with(timed_magic) }
+fn has_time(bytes: [u8]) -> Bool { bytes.starts_with(timed_magic) or has_stamps(bytes) }
+
+fn has_stamps(bytes: [u8]) -> Bool { bytes.starts_with(stamped_magic) }
 
 // A board's line in the directory.
 type Entry { offset: u64, count: u32, state: u32 }
@@ -131,7 +156,7 @@ fn Entry.is_silent(self) -> Bool { @state == silent_entry.state }
 fn Entry.payload_size(self) -> Size { Int(@count) * reading_size }
 
 fn load_entry(bytes: [u8], board_count: BoardCount, board: Size) -> Entry {
-  require board < board_count, payloads_start(board_count) <= bytes.size
+  require board < board_count, directory_end(board_count) <= bytes.size
 
   at = directory_start(board_count) + board * entry_size
   Entry {
@@ -142,23 +167,37 @@ fn load_entry(bytes: [u8], board_count: BoardCount, board: Size) -> Entry {
 }
 
 fn store_entry(edit bytes: [u8], board_count: BoardCount, board: Size, entry: Entry) {
-  require board < board_count, payloads_start(board_count) <= bytes.size
+  require board < board_count, directory_end(board_count) <= bytes.size
 
   spec directory = directory_start(board_count)
-  spec payloads = payloads_start(board_count)
+  spec end = directory_end(board_count)
 
   claim load_entry(bytes, board_count, board) == entry
   claim every other in 0..board {
     load_entry(bytes, board_count, other) == load_entry(old bytes, board_count, other)
   }
 
-  claim bytes[..directory] == (old bytes)[..directory]
-    and bytes[payloads..] == (old bytes)[payloads..]
+  claim bytes[..directory] == (old bytes)[..directory] and bytes[end..] == (old bytes)[end..]
 
   at = directory_start(board_count) + board * entry_size
   bytes.store_le64(at, entry.offset)
   bytes.store_le32(at + 8, entry.count)
   bytes.store_le32(at + 12, entry.state)
+}
+
+fn load_stamp(bytes: [u8], board_count: BoardCount, board: Size) -> u64? {
+  require board < board_count, payloads_start(board_count, true) <= bytes.size
+
+  at = stamp_slot(board_count, board)
+  if bytes.load_le64(at + 8) == 1 { bytes.load_le64(at) } else { none }
+}
+
+fn store_stamp(edit bytes: [u8], board_count: BoardCount, board: Size, stamp: u64) {
+  require board < board_count, payloads_start(board_count, true) <= bytes.size
+
+  at = stamp_slot(board_count, board)
+  bytes.store_le64(at, stamp)
+  bytes.store_le64(at + 8, 1)
 }
 
 // Returns the word of the bitmap for up to 64 boards.
@@ -190,8 +229,20 @@ fn directory_start(board_count: BoardCount) -> Size {
   header_size + (8 * bitmap_words(board_count)).round_up(alignment)
 }
 
-fn payloads_start(board_count: BoardCount) -> Size {
+fn directory_end(board_count: BoardCount) -> Size {
   claim result == directory_start(board_count) + 16 * board_count
 
   directory_start(board_count) + board_count * entry_size
+}
+
+fn stamp_slot(board_count: BoardCount, board: Size) -> Size {
+  require board < board_count
+
+  directory_end(board_count) + board * stamp_slot_size
+}
+
+fn payloads_start(board_count: BoardCount, with_stamps: Bool) -> Size {
+  claim result == directory_end(board_count) + (if with_stamps { 16 * board_count } else { 0 })
+
+  directory_end(board_count) + (if with_stamps { board_count * stamp_slot_size } else { 0 })
 }

@@ -36,6 +36,50 @@ test "a time only changes the header" {
   expect Draft.new(9, 4, 0, time: 0x0102_0304_0506_0708).finish().bytes == expected
 }
 
+// Board 0 is lit and stamped, 1 is dark with the stamp 0, 2 is silent and 3 is dark with no stamp.
+fn stamped_record() -> Record {
+  var draft = Draft.new(0x0102, 4, 0, time: 0x0304, with_stamps: true)
+  draft.add(0, readings_of([0, 1, 0, 2, 0, 0, 0, 3], :big), stamp: 0x0506)
+  draft.add(1, readings_of([], :little), stamp: 0)
+  draft.add(3, readings_of([], :big))
+  draft.finish()
+}
+
+test "the format with stamps, worked by hand" {
+  rows: List<List<u8>> = [
+    ['E', 'V', 'S', '3', 4, 0, 0, 0, 2, 1, 0, 0, 0, 0, 0, 0],  // The header
+    [192, 0, 0, 0, 0, 0, 0, 0, 4, 3, 0, 0, 0, 0, 0, 0],
+    [0b0100, 0, 0, 0, 0, 0, 0, 0, 0, 0, 0, 0, 0, 0, 0, 0],  // The bitmap
+    [176, 0, 0, 0, 0, 0, 0, 0, 1, 0, 0, 0, 2, 0, 0, 0],     // The directory
+    [192, 0, 0, 0, 0, 0, 0, 0, 0, 0, 0, 0, 1, 0, 0, 0],
+    [0, 0, 0, 0, 0, 0, 0, 0, 0, 0, 0, 0, 0, 0, 0, 0],
+    [192, 0, 0, 0, 0, 0, 0, 0, 0, 0, 0, 0, 2, 0, 0, 0],
+    [6, 5, 0, 0, 0, 0, 0, 0, 1, 0, 0, 0, 0, 0, 0, 0],  // The stamps
+    [0, 0, 0, 0, 0, 0, 0, 0, 1, 0, 0, 0, 0, 0, 0, 0],
+    [0, 0, 0, 0, 0, 0, 0, 0, 0, 0, 0, 0, 0, 0, 0, 0],
+    [0, 0, 0, 0, 0, 0, 0, 0, 0, 0, 0, 0, 0, 0, 0, 0],
+    [0, 1, 0, 2, 0, 0, 0, 3, 0, 0, 0, 0, 0, 0, 0, 0],  // The payload
+  ]
+
+  expect stamped_record().bytes == rows.flatten()
+}
+
+test "a record gives just the stamps that landed, fresh or saved" {
+  record = stamped_record()
+  for view in [record.view(), RecordView.parse(record.bytes).0] {
+    expect view.time() == 0x0304 and view.stamp(0) == 0x0506 and view.stamp(1) == 0
+    expect view.stamp(2) is none and view.stamp(3) is none
+  }
+}
+
+test "a stamp that breaks the format is refused" {
+  // These give a stamp without its flag, an unknown flag, and a silent board with a stamp.
+  (at, byte) = each((120, 0), (120, 2), (152, 1))
+  var bytes = stamped_record().bytes
+  bytes[at] = u8(byte)
+  expect RecordView.parse(bytes) fails :bad_stamps
+}
+
 test "silent, dark and lit boards all read differently" {
   record = sample_record()
   view = record.view()
@@ -65,14 +109,18 @@ test "the bitmap at the edges of its words" {
   expect record.bytes.size % 16 == 0
 }
 
-test "the fullest record exactly fills the room that's reserved" (first: u8, others: List<u8>) {
+test "the fullest record exactly fills the room that's reserved" (
+  first: u8,
+  others: List<u8>,
+  with_stamps: Bool,
+) {
   counts = [u32(first)] + others.map(count => u32(count))
-  var draft = Draft.new(0, counts.size, 0)
+  var draft = Draft.new(0, counts.size, 0, none, if with_stamps { 5 } else { none }, with_stamps)
   for board, count in counts {
     draft.add(u16(board), readings_of(List.filled(8 * Int(count), u8(7)), :big))
   }
 
-  expect draft.finish().bytes.size == largest_record(counts)
+  expect draft.finish().bytes.size == largest_record(counts, with_stamps)
 }
 
 test "records that were saved one after another are read back in turn" {
@@ -88,7 +136,7 @@ test "records that were saved one after another are read back in turn" {
 }
 
 test "a record that's cut short anywhere is refused" {
-  bytes = sample_record().bytes
+  bytes = each(sample_record(), stamped_record()).bytes
   for size in 0..bytes.size { expect RecordView.parse(bytes[..size]) fails :truncated }
 }
 
