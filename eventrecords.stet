@@ -6,6 +6,7 @@
 pub module
 
 import ./src/builder
+import ./src/clock
 import ./src/fragment
 import ./src/readings
 import ./src/record
@@ -19,6 +20,7 @@ pub type Reading = readings.Reading
 // How it's assembled.
 pub type Builder = builder.Builder
 pub type Board = builder.Board
+pub type BoardClock = clock.BoardClock
 pub type CounterBits = builder.CounterBits
 pub type OutOfOrder = builder.OutOfOrder
 pub type BadTime = builder.BadTime

@@ -1,7 +1,10 @@
 // Decides which event each fragment belongs to.
 
+part stamped
+
 must not panic
 
+import ./clock { BoardClock, is_rising }
 import ./fragment { Fragment }
 import ./readings { ByteOrder }
 import ./record { Draft, Record, fits_largest_record, largest_record, max_boards, size_with }
@@ -10,8 +13,9 @@ import ./rejection { Rejection }
 pub type CounterBits = Int where 1 <= it <= 32
 
 // A board's counter is the lowest counter_bits of the event's number. Every event reserves room for
-// each board's max_readings, so a noisy board can't crowd out another.
-pub data Board { counter_bits: CounterBits, max_readings: u32 }
+// each board's max_readings, so a noisy board can't crowd out another. A board stamps its fragments
+// if it has a clock.
+pub data Board { counter_bits: CounterBits, max_readings: u32, clock: BoardClock? = none }
 
 // Returns what this board's counter shows for an event.
 pub fn Board.counter_for(self, event: u64) -> u32 {
@@ -50,11 +54,12 @@ OutOfOrder is Shown {
 }
 
 // Why an event's time was refused. `not_after` has the last time that was given.
-pub type BadTime = not_after(u64)
+pub type BadTime = missing | not_after(u64)
 
 BadTime is Shown {
   fn text(self) -> Text {
     match self {
+      :missing => "a new event needs a time, since a board has a clock"
       :not_after(last) => "a new event's time has to be later than {last}"
     }
   }
@@ -63,10 +68,13 @@ BadTime is Shown {
 // It's unique because a copy could put a fragment in a second record.
 pub unique type Builder {
   boards: List<Board>,
+  has_clocks: Bool,
   // How many bytes are reserved for each open event.
   pub readonly block_size: Size,
   // The numbers of the open events, oldest first.
   pub readonly open_events: List<u64> = [],
+  // Their times, if any board has a clock. Otherwise nothing is matched by time, and it's empty.
+  open_times: List<u64> = [],
   last_opened: u64? = none,
   last_time: u64? = none,
   // The open events, by what the narrowest counter shows for them. Every counter has those bits, so
@@ -83,6 +91,12 @@ pub unique type Builder {
   claim every i, event in @open_events {
     every earlier in @open_events[..i] { earlier < event }
   }
+
+  claim @has_clocks == @boards.any(board => board.clock is not none)
+  claim @open_times.size == if @has_clocks { @open_events.size } else { 0 }
+  claim is_rising(@open_times)
+  claim every time in @open_times { @last_time is some(last) and time <= last }
+  claim every at, time in @open_times { @time_of(@open_events[at]) == time }
 
   // No event gets a second record.
   claim every method {
@@ -122,7 +136,7 @@ pub unique type Builder {
       low_bits(draft.event, @bucket_bits) == key
         and @open_events.has(draft.event)
         and draft.board_count() == @boards.size
-        and not draft.with_stamps
+        and draft.with_stamps == @has_clocks
         and every earlier in 0..at { bucket[earlier].event < draft.event }
     }
   }
@@ -140,7 +154,7 @@ pub unique type Builder {
   }
 
   // No block outgrows the room that's reserved for it, which would copy its payloads again.
-  claim @block_size == size_with(limits_of(@boards), false)
+  claim @block_size == size_with(limits_of(@boards), @has_clocks)
   claim every _, bucket in @buckets {
     every draft in bucket {
       draft.is_within(limits_of(@boards)) and draft.size() <= @block_size
@@ -173,18 +187,22 @@ pub fn Builder.new(boards: [Board]) -> Builder {
   claim result.last_opened is none and result.last_time is none
 
   narrowest = boards.min_by(board => board.counter_bits) else never
+  has_clocks = boards.any(board => board.clock is not none)
   Builder {
     boards,
-    block_size: largest_record(boards.map(board => board.max_readings)),
+    has_clocks,
+    block_size: largest_record(boards.map(board => board.max_readings), has_clocks),
     bucket_bits: narrowest.counter_bits,
   }
 }
 
 // Numbers may be skipped, but they have to rise, so that no event gets two records. The time is
-// its trigger's, in ticks, and times have to rise too.
+// its trigger's, in ticks, and is needed if any board has a clock. Times have to rise too.
 pub fn Builder.open(edit self, event: u64, time: u64? = none) fails OutOfOrder | BadTime {
   claim if old @last_opened is some(last) and event <= last {
     fails OutOfOrder(refusal) and refusal.last_opened == last
+  } else if time is none and @has_clocks {
+    fails BadTime(refusal) and refusal == :missing
   } else if time is some(ticks) and old @last_time is some(last) and ticks <= last {
     fails BadTime(refusal) and refusal == :not_after(last)
   } else {
@@ -208,14 +226,16 @@ pub fn Builder.open(edit self, event: u64, time: u64? = none) fails OutOfOrder |
   claim every other in old @open_events { identical(@draft(other), (old self).draft(other)) }
 
   if @last_opened is some(last_opened) and event <= last_opened { fail OutOfOrder { last_opened } }
+  if time is none and @has_clocks { fail BadTime.missing }
   if time is some(ticks) and @last_time is some(last) and ticks <= last {
     fail BadTime.not_after(last)
   }
 
-  draft = Draft.new(event, @boards.size, @block_size, @spares.pop(), time)
+  draft = Draft.new(event, @boards.size, @block_size, @spares.pop(), time, @has_clocks)
   proof fits_largest_record(draft, limits_of(@boards))
   @buckets.get_or_insert(@bucket_of(event), []).push(draft)
   @open_events.push(event)
+  if @has_clocks and time is some(ticks) { @open_times.push(ticks) }
   @last_opened = event
   @last_time = time else @last_time
 }
@@ -266,15 +286,27 @@ pub fn Builder.place(edit self, fragment: Fragment) -> Placed fails Rejection {
   }
 
   board = @boards.get(fragment.board) else fail :unknown_board
-  if fragment.stamp is not none { fail :unexpected_stamp }
+  if board.clock is not none and fragment.stamp is none { fail :missing_stamp }
+  if board.clock is none and fragment.stamp is not none { fail :unexpected_stamp }
   if board.counter_for(fragment.counter) != fragment.counter { fail :counter_too_wide }
   if fragment.readings.count() > board.max_readings { fail :too_many_readings }
 
-  edit bucket = @buckets.get(@bucket_of(fragment.counter)) else fail :no_open_event
-  edit draft = bucket[find_only_match(bucket, board, fragment.counter)]
+  var stamped_event: u64? = none
+  if board.clock is some(clock) and fragment.stamp is some(stamp) {
+    stamped_event = @find_stamped(fragment, clock, stamp)
+  }
+
+  edit bucket =
+    @buckets.get(@bucket_of(stamped_event else fragment.counter)) else fail :no_open_event
+  at = match stamped_event {
+    some(event) => count_before(bucket, event)
+    none => find_only_match(bucket, board, fragment.counter)
+  }
+
+  edit draft = bucket[at]
   if not draft.is_missing(fragment.board) { fail :duplicate(draft.event) }
 
-  draft.add(fragment.board, fragment.readings)
+  draft.add(fragment.board, fragment.readings, fragment.stamp)
   proof fits_largest_record(draft, limits_of(@boards))
   Placed { event: draft.event, is_complete: draft.missing_count == 0 }
 }
@@ -283,13 +315,30 @@ pub fn Builder.place(edit self, fragment: Fragment) -> Placed fails Rejection {
 // event is the only open one that it could mean.
 spec fn Builder.belongs_in(self, event: u64, fragment: Fragment) -> Bool {
   board = @boards.get(fragment.board) else return false
-  fragment.stamp is none
+  (fragment.stamp is none) == (board.clock is none)
     and fragment.readings.payload.size <= 8 * board.max_readings
-    and @open_events.has(event)
+    and @is_only_match(fragment, event)
     and @sent(event, fragment.board) is none
-    and every other in @open_events {
-      could_mean(board, fragment.counter, other) == (other == event)
-    }
+}
+
+spec fn Builder.is_only_match(self, fragment: Fragment, event: u64) -> Bool {
+  @open_events.has(event)
+    and every other in @open_events { @matches(fragment, other) == (other == event) }
+}
+
+// Whether a fragment's counter fits an open event, and so does any stamp that it has.
+spec fn Builder.matches(self, fragment: Fragment, event: u64) -> Bool {
+  board = @boards.get(fragment.board) else return false
+  could_mean(board, fragment.counter, event)
+    and (board.clock is none or @stamp_fits(fragment, event))
+}
+
+spec fn Builder.stamp_fits(self, fragment: Fragment, event: u64) -> Bool {
+  @boards.get(fragment.board) is some(board)
+    and board.clock is some(clock)
+    and fragment.stamp is some(stamp)
+    and @time_of(event) is some(time)
+    and clock.fits(stamp, time)
 }
 
 // Whether a fragment is in its board's place in an event, and every other place is as it was.
@@ -310,23 +359,39 @@ spec fn Builder.has_every_board(self, event: u64) -> Bool {
 
 spec fn Builder.is_first_fault(self, reason: Rejection, fragment: Fragment) -> Bool {
   board = @boards.get(fragment.board) else return reason is :unknown_board
-  if fragment.stamp is not none { return reason is :unexpected_stamp }
+  if board.clock is not none and fragment.stamp is none { return reason is :missing_stamp }
+  if board.clock is none and fragment.stamp is not none { return reason is :unexpected_stamp }
   if fragment.counter >= 1 << board.counter_bits { return reason is :counter_too_wide }
   if fragment.readings.payload.size > 8 * board.max_readings { return reason is :too_many_readings }
 
+  :duplicate(only) = reason else return @explains_no_match(reason, fragment)
+  @is_only_match(fragment, only) and @sent(only, fragment.board) is not none
+}
+
+// Whether a reason is the right one for a fragment that matches no open event, or several.
+spec fn Builder.explains_no_match(self, reason: Rejection, fragment: Fragment) -> Bool {
   match reason {
-    :no_open_event => every event in @open_events { not could_mean(board, fragment.counter, event) }
+    :no_open_event => fragment.stamp is none
+      and every event in @open_events { not @matches(fragment, event) }
+    :mistimed => fragment.stamp is not none
+      and every event in @open_events { not @stamp_fits(fragment, event) }
+    :out_of_step(board, counter, named) => board == fragment.board
+      and counter == fragment.counter
+      and (every event in @open_events { not @matches(fragment, event) })
+      and match named {
+        some(only) => @open_events.has(only)
+          and every event in @open_events { @stamp_fits(fragment, event) == (event == only) }
+        none => any first in @open_events {
+          any second in @open_events {
+            first < second and @stamp_fits(fragment, first) and @stamp_fits(fragment, second)
+          }
+        }
+      }
     :ambiguous(first, second) => first < second
       and @open_events.has(first)
       and @open_events.has(second)
       and every event in @open_events {
-        event > second
-          or could_mean(board, fragment.counter, event) == (event == first or event == second)
-      }
-    :duplicate(only) => @open_events.has(only)
-      and @sent(only, fragment.board) is not none
-      and every event in @open_events {
-        could_mean(board, fragment.counter, event) == (event == only)
+        event > second or @matches(fragment, event) == (event == first or event == second)
       }
     else => false
   }
@@ -404,6 +469,7 @@ pub fn Builder.finish(edit self, event: u64) -> Record? {
   position = @open_events.partition_point(other => other < event)
   prove @open_events.get(position) == event  // The list is sorted, and it has the event.
   @open_events.remove(position)
+  if @has_clocks { @open_times.remove(position) }
   draft.finish()
 }
 

@@ -1,0 +1,61 @@
+// Finds a stamped fragment's event. Its stamp may fit thousands of open events, and so may its
+// counter, so neither set is searched one event at a time.
+
+part of builder
+
+// Returns the only open event that both a fragment's stamp and its counter fit.
+fn Builder.find_stamped(self, fragment: Fragment, clock: BoardClock, stamp: u64) -> u64
+    fails Rejection {
+  require fragment.board < @boards.size
+  proved require @boards[fragment.board].clock == clock and fragment.stamp == stamp
+  proved require fragment.counter < 1 << @boards[fragment.board].counter_bits
+
+  claim if succeeds { @is_only_match(fragment, result) }
+  claim if fails reason { @explains_no_match(reason, fragment) }
+
+  (start, end) = clock.window(stamp, @open_times)
+  if start == end { fail :mistimed }
+
+  (board, counter) = (fragment.board, fragment.counter)
+  (oldest, newest) = (@open_events[start], @open_events[end - 1])
+  event = @first_ending_in(@boards[board], counter, oldest, newest)
+    else fail :out_of_step(board, counter, if oldest == newest { oldest } else { none })
+
+  if event < newest
+      and @first_ending_in(@boards[board], counter, event + 1, newest) is some(second) {
+    fail :ambiguous(event, second)
+  }
+
+  event
+}
+
+// Returns the oldest open event in first..=last whose number ends in a counter's bits.
+fn Builder.first_ending_in(self, board: Board, ending: u32, first: u64, last: u64) -> u64? {
+  proved require @bucket_bits <= board.counter_bits and ending < 1 << board.counter_bits
+
+  claim if result is some(found) {
+    @open_events.has(found) and first <= found <= last and could_mean(board, ending, found)
+  }
+
+  claim every event in @open_events {
+    if first <= event <= last and could_mean(board, ending, event) {
+      result is some(found) and found <= event
+    }
+  }
+
+  bucket = try @buckets.get(@bucket_of(ending))
+  var at = count_before(bucket, first)
+  while at < bucket.size and bucket[at].event <= last {
+    // No number before event + gap has this ending.
+    event = bucket[at].event
+    gap = board.counter_for(u64(ending) -% event)
+    if gap == 0 { return event }
+    at = count_before(bucket, try event.checked_add(gap))
+  }
+
+  none
+}
+
+fn count_before(bucket: [Draft], event: u64) -> Size {
+  bucket.partition_point(draft => draft.event < event)
+}

@@ -1,0 +1,143 @@
+// Worked cases for a detector in which board 0 has a clock, and board 1 has none.
+
+import codec
+import eventrecords {
+  Board, BoardClock, Builder, Fragment, OutOfOrder, Placed, Reading, Readings, Record, RecordView,
+}
+
+const pulse = Reading { channel: 5, charge: 120, time: 9000 }
+const last_tick = u64.max_value()
+
+// Each event is given as its number and its time.
+fn builder_with(events: [(u64, u64)], delay: i32 = 10) -> Builder {
+  var builder = Builder.new([
+    Board { counter_bits: 8, max_readings: 4, clock: BoardClock { delay, tolerance: 5 } },
+    Board { counter_bits: 8, max_readings: 4 },
+  ])
+
+  for (event, time) in events { builder.open(event, time) }
+  builder
+}
+
+fn stamped(counter: u32, stamp: u64, count: Size = 1) -> List<u8> {
+  Fragment.encode(0, counter, :little, List.filled(count, pulse), stamp)
+}
+
+fn unstamped(counter: u32) -> List<u8> { Fragment.encode(1, counter, :big, [pulse]) }
+
+fn from_hex(parts: [Str]) -> List<u8> { codec.from_hex(parts.join("")) else panic("it's hex") }
+
+test "a stamp has to be within its board's tolerance" {
+  var builder = builder_with([(3, 1000)])
+  expect builder.add(stamped(3, 1004)) fails :mistimed
+  expect builder.add(stamped(3, 1016)) fails :mistimed
+
+  bytes = from_hex(["da7b", "0000", "00000003", "00000001", "00000000000003ed", "0005007800002328"])
+  expect builder.add(bytes) == Placed { event: 3, is_complete: false }
+  expect builder.add(bytes[..19]) fails :truncated
+  expect builder.add(stamped(3, 1015)) fails :duplicate(3)
+}
+
+test "a missing or unexpected stamp is the next reason after an unknown board" {
+  var builder = builder_with([(3, 1000)])
+  expect builder.add(Fragment.encode(2, 256, :big, [], stamp: 1010)) fails :unknown_board
+  expect builder.add(Fragment.encode(0, 256, :big, [])) fails :missing_stamp
+  expect builder.add(Fragment.encode(1, 256, :big, [], stamp: 1010)) fails :unexpected_stamp
+  expect builder.add(stamped(256, 0, count: 5)) fails :counter_too_wide
+  expect builder.add(stamped(3, 0, count: 5)) fails :too_many_readings
+}
+
+test "a stamped fragment can be placed without its header" {
+  var builder = builder_with([(3, 1000)])
+  readings = try Readings.from_payload([], :big)
+  expect builder.place(Fragment { board: 0, counter: 3, readings, stamp: 1012 }).event == 3
+  record = try builder.finish(3)
+  expect record.view().stamp(0) == 1012
+}
+
+test "a fragment that's a lap late can't make a lit board dark" {
+  var builder = builder_with([(3, 1000)])
+  _ = builder.finish(3)
+  builder.open(259, time: 9000)
+  expect builder.add(stamped(3, 1010, count: 0)) fails :mistimed
+  expect builder.add(stamped(3, 9010)).event == 259
+  record = try builder.finish(259)
+  expect record.view().readout(0) is :lit(_)
+}
+
+test "a stamp tells events a lap apart, unless it fits both" {
+  var builder = builder_with([(3, 1000), (259, 1008)])
+  expect builder.add(stamped(3, 1014)) fails :ambiguous(3, 259)
+  expect builder.add(stamped(3, 1012)).event == 3
+  expect builder.add(stamped(3, 1014)) fails :ambiguous(3, 259)
+  expect builder.add(stamped(3, 1016)).event == 259
+  expect builder.add(stamped(7, 1014)) fails :out_of_step(0, 7, none)
+  expect builder.add(unstamped(3)) fails :ambiguous(3, 259)
+}
+
+test "an event needs a time that rises, and its number is checked first" {
+  var builder = builder_with([(5, 1000)])
+  expect builder.open(6) fails :missing
+  expect builder.open(6, time: 1000) fails :not_after(1000)
+  expect builder.open(5, time: 900) fails OutOfOrder { last_opened: 5 }
+  expect builder.open(5) fails OutOfOrder { last_opened: 5 }
+  builder.open(6, time: last_tick)
+  expect builder.add(stamped(6, 9)) fails :mistimed
+  expect builder.add(stamped(6, last_tick)) fails :mistimed
+}
+
+test "the search for a counter stops at the highest event number" {
+  highest = u64.max_value()
+  var builder = builder_with([(highest - 1, 1000), (highest, 1001)])
+  expect builder.add(stamped(0, 1010)) fails :out_of_step(0, 0, none)
+  expect builder.add(stamped(255, 1010)).event == highest
+}
+
+// The event's time plus board 0's delay is below zero.
+fn early_record() -> Record {
+  var builder = builder_with([(0, 5)], delay: -10)
+  expect builder.add(stamped(0, last_tick - 4)) fails :mistimed
+  expect builder.add(stamped(0, 0, count: 0)).event == 0
+  expect builder.add(unstamped(0)).is_complete
+  builder.finish(0) else panic("the event is open")
+}
+
+fn expect_early(view: RecordView) {
+  expect view.event() == 0 and view.time() == 5
+  expect view.readout(0) is :dark and view.stamp(0) == 0
+  expect view.readout(1) is :lit(readings) and readings.list() == [pulse] and view.stamp(1) is none
+}
+
+test "a dark board keeps its stamp, even if that's 0" { expect_early(early_record().view()) }
+
+// This was saved before records had times. Board 0 is lit in event 2, and board 1 is silent.
+fn old_record() -> List<u8> {
+  from_hex([
+    "45565231020000000200000000000000",
+    "60000000000000000000000000000000",
+    "02000000000000000000000000000000",
+    "50000000000000000100000002000000",
+    "00000000000000000000000000000000",
+    "00050078000023280000000000000000",
+  ])
+}
+
+test "records with and without times are read back in turn" {
+  var builder = builder_with([(1, 0)])
+  saved = (try builder.finish(1)).bytes + old_record() + early_record().bytes
+
+  (first, after_first) = RecordView.parse(saved)
+  expect first.time() == 0 and first.missing_boards() == [0, 1]
+  expect first.stamp(0) is none and first.stamp(1) is none
+
+  (second, after_second) = RecordView.parse(after_first)
+  expect second.time() is none and second.stamp(0) is none and second.stamp(1) is none
+  expect second.readout(0) is :lit(readings) and readings.list() == [pulse]
+
+  (third, rest) = RecordView.parse(after_second)
+  expect_early(third)
+  expect rest.is_empty()
+  for size in 0..third.bytes.size {
+    expect RecordView.parse(third.bytes[..size]) fails :truncated
+  }
+}
