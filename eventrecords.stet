@@ -24,6 +24,7 @@ pub type BoardClock = clock.BoardClock
 pub type CounterBits = builder.CounterBits
 pub type OutOfOrder = builder.OutOfOrder
 pub type BadTime = builder.BadTime
+pub type BadResync = builder.BadResync
 pub type Placed = builder.Placed
 pub type Rejection = rejection.Rejection
 

@@ -29,9 +29,14 @@ pub fn place_anything(
   counter: u32,
   payload: [u8],
   order: ByteOrder,
+  stamp: u64?,
 ) {
   readings = Readings.from_payload(payload, order) else return
-  _ = builder.place(Fragment { board, counter, readings })
+  _ = builder.place(Fragment { board, counter, readings, stamp })
+}
+
+pub fn resync_anything(edit builder: Builder, board: u16, counter: u32, event: u64) {
+  builder.resync(board, counter, event)
 }
 
 pub fn load_anything(bytes: [u8]) { read_everything(RecordView.parse(bytes).0) }

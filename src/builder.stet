@@ -9,6 +9,7 @@ import ./fragment { Fragment }
 import ./readings { ByteOrder }
 import ./record { Draft, Record, fits_largest_record, largest_record, max_boards, size_with }
 import ./rejection { Rejection }
+import ./resyncs { Resyncs }
 
 pub type CounterBits = Int where 1 <= it <= 32
 
@@ -17,7 +18,7 @@ pub type CounterBits = Int where 1 <= it <= 32
 // if it has a clock.
 pub data Board { counter_bits: CounterBits, max_readings: u32, clock: BoardClock? = none }
 
-// Returns what this board's counter shows for an event.
+// Returns what this board's counter shows for an event, if it has never been resynced.
 pub fn Board.counter_for(self, event: u64) -> u32 {
   claim could_mean(self, result, event)
 
@@ -65,10 +66,24 @@ BadTime is Shown {
   }
 }
 
+pub type BadResync = unknown_board | no_clock | counter_too_wide | event_not_open
+
+BadResync is Shown {
+  fn text(self) -> Text {
+    match self {
+      :unknown_board => "the detector has no such board"
+      :no_clock => "only a board with a clock can be resynced"
+      :counter_too_wide => "the counter doesn't fit in the board's counter_bits"
+      :event_not_open => "the event isn't open"
+    }
+  }
+}
+
 // It's unique because a copy could put a fragment in a second record.
 pub unique type Builder {
   boards: List<Board>,
   has_clocks: Bool,
+  resyncs: List<Resyncs>,  // By board
   // How many bytes are reserved for each open event.
   pub readonly block_size: Size,
   // The numbers of the open events, oldest first.
@@ -97,6 +112,10 @@ pub unique type Builder {
   claim is_rising(@open_times)
   claim every time in @open_times { @last_time is some(last) and time <= last }
   claim every at, time in @open_times { @time_of(@open_events[at]) == time }
+
+  // The builder never resyncs by itself.
+  claim @resyncs.size == @boards.size
+  claim every method except [resync] { identical(@resyncs, old @resyncs) }
 
   // No event gets a second record.
   claim every method {
@@ -173,6 +192,13 @@ spec fn Builder.sent(self, event: u64, board: Int) -> ([u8], ByteOrder, u64?)? {
   (try @draft(event)).sent(board)
 }
 
+// The counter that a board should show for an event.
+spec fn Builder.expected(self, board: u16, event: u64) -> Int {
+  require board < @boards.size
+
+  (event + @resyncs[board].shift_for(event)) % (1 << @boards[board].counter_bits)
+}
+
 spec fn Builder.time_of(self, event: u64) -> u64? { (try @draft(event)).time }
 
 spec fn Builder.draft(self, event: u64) -> Draft? {
@@ -185,12 +211,18 @@ pub fn Builder.new(boards: [Board]) -> Builder {
 
   claim result.open_events.is_empty() and result.boards == boards
   claim result.last_opened is none and result.last_time is none
+  claim every number, board in boards {
+    every event: u64 {
+      result.expected(u16(number), event) == event % (1 << board.counter_bits)
+    }
+  }
 
   narrowest = boards.min_by(board => board.counter_bits) else never
   has_clocks = boards.any(board => board.clock is not none)
   Builder {
     boards,
     has_clocks,
+    resyncs: List.filled(boards.size, Resyncs.new()),
     block_size: largest_record(boards.map(board => board.max_readings), has_clocks),
     bucket_bits: narrowest.counter_bits,
   }
@@ -329,8 +361,8 @@ spec fn Builder.is_only_match(self, fragment: Fragment, event: u64) -> Bool {
 // Whether a fragment's counter fits an open event, and so does any stamp that it has.
 spec fn Builder.matches(self, fragment: Fragment, event: u64) -> Bool {
   board = @boards.get(fragment.board) else return false
-  could_mean(board, fragment.counter, event)
-    and (board.clock is none or @stamp_fits(fragment, event))
+  if board.clock is none { return could_mean(board, fragment.counter, event) }
+  @expected(fragment.board, event) == fragment.counter and @stamp_fits(fragment, event)
 }
 
 spec fn Builder.stamp_fits(self, fragment: Fragment, event: u64) -> Bool {
@@ -440,6 +472,58 @@ fn find_only_match(drafts: [Draft], board: Board, counter: u32) -> Size fails Re
   }
 
   found else fail :no_open_event
+}
+
+// Says that a board shows this counter for an open event, and counts on from there for every later
+// one. That overrides the board's resyncs from this event on, and leaves earlier events alone.
+pub fn Builder.resync(edit self, board: u16, counter: u32, event: u64) fails BadResync {
+  claim if board >= @boards.size {
+    fails :unknown_board
+  } else if @boards[board].clock is none {
+    fails :no_clock
+  } else if counter >= 1 << @boards[board].counter_bits {
+    fails :counter_too_wide
+  } else if not @open_events.has(event) {
+    fails :event_not_open
+  } else {
+    succeeds
+  }
+
+  claim if fails { identical(self, old self) }
+  claim if succeeds {
+    every later: u64 {
+      if later >= event {
+        @expected(board, later) == (counter + later - event) % (1 << @boards[board].counter_bits)
+      }
+    }
+  }
+
+  // It harms no accepted fragment, nor one that's on its way from another board or an earlier
+  // event.
+  claim identical(self, Builder { ..old self, resyncs: @resyncs })
+  claim every other in 0..@boards.size {
+    other == board or identical(@resyncs[other], (old @resyncs)[other])
+  }
+
+  claim if succeeds {
+    every earlier in @open_events {
+      if earlier < event {
+        @expected(board, earlier) == (old self).expected(board, earlier)
+      }
+    }
+  }
+
+  // However long the run has been, resyncs haven't piled up.
+  claim if succeeds { @resyncs[board].size() <= 2 * @open_events.size + 1 }
+
+  sender = @boards.get(board) else fail :unknown_board
+  if sender.clock is none { fail :no_clock }
+  if sender.counter_for(counter) != counter { fail :counter_too_wide }
+  if @open_events.get(@open_events.partition_point(other => other < event)) != event {
+    fail :event_not_open
+  }
+
+  @resyncs[board].add(event, sender.counter_for(u64(counter) -% event), @open_events)
 }
 
 // Closes an event and returns its record, in which any board that hasn't reported is silent.

@@ -18,15 +18,49 @@ fn Builder.find_stamped(self, fragment: Fragment, clock: BoardClock, stamp: u64)
 
   (board, counter) = (fragment.board, fragment.counter)
   (oldest, newest) = (@open_events[start], @open_events[end - 1])
-  event = @first_ending_in(@boards[board], counter, oldest, newest)
+  event = @first_showing(board, counter, oldest, newest)
     else fail :out_of_step(board, counter, if oldest == newest { oldest } else { none })
 
-  if event < newest
-      and @first_ending_in(@boards[board], counter, event + 1, newest) is some(second) {
+  if event < newest and @first_showing(board, counter, event + 1, newest) is some(second) {
     fail :ambiguous(event, second)
   }
 
   event
+}
+
+// Returns the oldest open event in first..=last for which a board should show a counter. Between
+// two resyncs, the numbers of all such events end in the same bits.
+fn Builder.first_showing(self, number: u16, counter: u32, first: u64, last: u64) -> u64? {
+  require number < @boards.size
+  proved require counter < 1 << @boards[number].counter_bits
+
+  claim if result is some(found) {
+    @open_events.has(found) and first <= found <= last and @expected(number, found) == counter
+  }
+
+  claim every event in @open_events {
+    if first <= event <= last and @expected(number, event) == counter {
+      result is some(found) and found <= event
+    }
+  }
+
+  board = @boards[number]
+  resyncs = @resyncs[number]
+  var start = first
+  loop {
+    invariant start >= first
+    invariant every event in @open_events {
+      if first <= event < start { @expected(number, event) != counter }
+    }
+
+    decreases u64.max_value() - start
+
+    end = min(resyncs.end_of_stretch(start), last)
+    ending = board.counter_for(u64(counter) -% u64(resyncs.shift_for(start)))
+    if @first_ending_in(board, ending, start, end) is some(event) { return event }
+    if end == last { return none }
+    start = end + 1
+  }
 }
 
 // Returns the oldest open event in first..=last whose number ends in a counter's bits.

@@ -75,6 +75,67 @@ test "a stamp tells events a lap apart, unless it fits both" {
   expect builder.add(unstamped(3)) fails :ambiguous(3, 259)
 }
 
+const four_events: [(u64, u64)] = [(10, 1000), (11, 2000), (12, 3000), (13, 4000)]
+
+test "a board that missed a trigger is out of step until it's resynced" {
+  var builder = builder_with(four_events)
+  for _ in 0..2 {
+    expect builder.add(stamped(11, 3010)) fails :out_of_step(0, 11, some(12))
+  }
+
+  builder.resync(board: 0, counter: 11, event: 12)
+  expect builder.add(stamped(11, 3010)).event == 12
+  expect builder.add(stamped(12, 4010)).event == 13
+  expect builder.add(stamped(10, 1010)).event == 10
+  expect builder.add(unstamped(12)) == Placed { event: 12, is_complete: true }
+  for (event, _) in four_events {
+    record = try builder.finish(event)
+    expect (record.view().readout(0) is :silent) == (event == 11)
+  }
+
+  builder.open(257, time: 9000)
+  expect builder.add(stamped(0, 9010)).event == 257
+}
+
+test "a resync overrides those for later events, and moves no fragment" {
+  var builder = builder_with(four_events)
+  expect builder.add(stamped(13, 4010)).event == 13
+  builder.resync(board: 0, counter: 100, event: 12)
+  builder.resync(board: 0, counter: 255, event: 11)
+
+  expect builder.resync(board: 2, counter: 5, event: 12) fails :unknown_board
+  expect builder.resync(board: 1, counter: 5, event: 12) fails :no_clock
+  expect builder.resync(board: 0, counter: 256, event: 12) fails :counter_too_wide
+  expect builder.resync(board: 0, counter: 5, event: 14) fails :event_not_open
+
+  expect builder.add(stamped(100, 3010)) fails :out_of_step(0, 100, some(12))
+  expect builder.add(stamped(0, 3010)).event == 12
+  expect builder.add(stamped(1, 4011, count: 0)) fails :duplicate(13)
+  record = try builder.finish(13)
+  expect record.view().readout(0) is :lit(_) and record.view().stamp(0) == 4010
+}
+
+test "a resync with several faults is refused for the first" {
+  var builder = builder_with(four_events)
+  expect builder.resync(board: 2, counter: 256, event: 14) fails :unknown_board
+  expect builder.resync(board: 1, counter: 256, event: 14) fails :no_clock
+  expect builder.resync(board: 0, counter: 256, event: 14) fails :counter_too_wide
+}
+
+test "a resync can give two events within a stamp's reach the same counter" {
+  var builder = builder_with([(11, 1000), (12, 1004)])
+  builder.resync(board: 0, counter: 11, event: 12)
+  expect builder.add(stamped(11, 1014)) fails :ambiguous(11, 12)
+}
+
+// README.md warns of this.
+test "a healthy board looks out of step if its stamp fits two triggers, and its own isn't open" {
+  var builder = builder_with([(11, 1000)])
+  expect builder.add(stamped(12, 1014)) fails :out_of_step(0, 12, some(11))
+  builder.open(12, time: 1004)
+  expect builder.add(stamped(12, 1014)).event == 12
+}
+
 test "an event needs a time that rises, and its number is checked first" {
   var builder = builder_with([(5, 1000)])
   expect builder.open(6) fails :missing
