@@ -2,23 +2,61 @@
 // it was sent.
 
 import eventrecords {
-  Board, Builder, ByteOrder, Fragment, Placed, Reading, Record, RecordView, Rejection,
+  Board, BoardClock, Builder, ByteOrder, Fragment, Placed, Reading, Record, RecordView, Rejection,
 }
 import random { Rng }
 
-data Sent { board: u16, counter: u32, order: ByteOrder, readings: List<Reading> }
-data ModelEvent { number: u64, fragments: List<Sent> = [] }
-data Model { boards: List<Board>, events: List<ModelEvent> = [] }
+data Sent {
+  board: u16,
+  counter: u32,
+  order: ByteOrder,
+  readings: List<Reading>,
+  stamp: u64? = none,
+}
+
+data ModelEvent { number: u64, time: u64? = none, fragments: List<Sent> = [] }
+data Resync { board: u16, counter: u32, event: u64 }
+data Model { boards: List<Board>, events: List<ModelEvent> = [], resyncs: List<Resync> = [] }
 type Outcome = placed(Placed) | rejected(Rejection)
+
+// Every resync is kept, and the latest one that reaches the event decides.
+fn Model.counter_for(self, board: u16, event: u64) -> u32 {
+  lap = u64(2).pow(@boards[board].counter_bits)
+  match @resyncs.last_where(resync => resync.board == board and resync.event <= event) {
+    some(resync) => u32((i128(resync.counter) + (event - resync.event)) % lap)
+    none => u32(event % lap)
+  }
+}
+
+fn is_in_time(clock: BoardClock, stamp: u64, event: ModelEvent) -> Bool {
+  time = event.time else panic("an event has a time if a board has a clock")
+  error = i128(stamp) - (i128(time) + clock.delay)
+  max(error, -error) <= clock.tolerance
+}
 
 fn Model.add(edit self, sent: Sent) -> Outcome {
   board = @boards.get(sent.board) else return :rejected(:unknown_board)
+  if (board.clock is none) != (sent.stamp is none) {
+    return :rejected(if sent.stamp is none { :missing_stamp } else { :unexpected_stamp })
+  }
+
   lap = u64(2).pow(board.counter_bits)
   if sent.counter >= lap { return :rejected(:counter_too_wide) }
   if sent.readings.size > board.max_readings { return :rejected(:too_many_readings) }
 
-  meanings = @events.map(event => event.number).filter(number => number % lap == sent.counter)
-  if meanings.is_empty() { return :rejected(:no_open_event) }
+  var numbers = @events.map(event => event.number)
+  if board.clock is some(clock) and sent.stamp is some(stamp) {
+    numbers = @events.filter(event => is_in_time(clock, stamp, event)).map(event => event.number)
+    if numbers.is_empty() { return :rejected(:mistimed) }
+  }
+
+  meanings = numbers.filter(number => @counter_for(sent.board, number) == sent.counter)
+  if meanings.is_empty() {
+    if sent.stamp is none { return :rejected(:no_open_event) }
+    named: u64? = if numbers.size == 1 { numbers[0] } else { none }
+    return :rejected(:out_of_step(sent.board, sent.counter, named))
+  }
+
   if meanings.size > 1 { return :rejected(:ambiguous(meanings[0], meanings[1])) }
 
   edit meant = @events.first_where(event => event.number == meanings[0]) else never
@@ -30,7 +68,7 @@ fn Model.add(edit self, sent: Sent) -> Outcome {
   :placed(Placed { event: meant.number, is_complete: meant.fragments.size == @boards.size })
 }
 
-fn Sent.bytes(self) -> List<u8> { Fragment.encode(@board, @counter, @order, @readings) }
+fn Sent.bytes(self) -> List<u8> { Fragment.encode(@board, @counter, @order, @readings, @stamp) }
 
 fn outcome_of(edit builder: Builder, sent: Sent) -> Outcome {
   :placed(builder.add(sent.bytes()) catch reason { return :rejected(reason) })
@@ -41,6 +79,7 @@ fn expect_same(record: Record, event: ModelEvent, board_count: Size) {
   expect rest.is_empty() and record.bytes.size % 16 == 0
   for view in [record.view(), parsed] {
     expect view.event() == event.number and view.board_count == board_count
+    expect view.time() == event.time
     (bitmap, missing) = (view.missing_bitmap(), view.missing_boards())
     expect missing.size == board_count - event.fragments.size
     expect bitmap.sum(word => word.count_ones()) == missing.size
@@ -48,6 +87,7 @@ fn expect_same(record: Record, event: ModelEvent, board_count: Size) {
       fragment = event.fragments.first_where(sent => sent.board == board)
       expect ((bitmap[board / 64] >> (board % 64)) & 1 == 1) == (fragment is none)
       expect missing.has(board) == (fragment is none)
+      expect view.stamp(board) == fragment?.stamp
       expect match view.readout(board) {
         :silent => fragment is none
         :dark => fragment is some(sent) and sent.readings.is_empty()
@@ -55,7 +95,7 @@ fn expect_same(record: Record, event: ModelEvent, board_count: Size) {
           and not sent.readings.is_empty()
           and readings.list() == sent.readings
           and readings.order == sent.order
-          and readings.payload == sent.bytes()[12..]
+          and readings.payload == sent.bytes()[(if sent.stamp is none { 12 } else { 20 })..]
       }
     }
   }
@@ -155,6 +195,73 @@ fn compare_with_model(edit rng: Rng, board_count: Size, counter_widths: [Int]) {
   for event in model.events {
     record = builder.finish(event.number) else panic("the event is open")
     expect_same(record, event, boards.size)
+  }
+}
+
+// The tolerances reach from a single tick to every open event.
+fn any_board(edit rng: Rng) -> Board {
+  tolerances: [u32] = [0, 2, 10, 60, u32.max_value()]
+  clock = BoardClock {
+    delay: i32(rng.below(41) - 20),
+    tolerance: tolerances[rng.below(tolerances.size)],
+  }
+
+  Board {
+    counter_bits: widths[rng.below(widths.size)],
+    max_readings: u32(rng.below(4)),
+    clock: if rng.chance(0.7) { clock } else { none },
+  }
+}
+
+// Returns a fragment that's about right for an event, though its counter or its stamp may be off.
+fn Model.fragment_near(self, edit rng: Rng, board: u16, event: ModelEvent) -> Sent {
+  var sent = good_fragment(edit rng, @boards, board, event.number)
+  if rng.chance(0.8) { sent.counter = @counter_for(board, event.number) }
+  if rng.chance(0.1) { sent.counter = sent.counter +% 1 }
+  if (@boards[board].clock is not none) == rng.chance(0.95) {
+    delay = @boards[board].clock?.delay else 0
+    sent.stamp = event.time.map(time => time +% u64.wrap(rng.below(9) - 4 + delay))
+  }
+
+  sent
+}
+
+test "the builder agrees with the model when boards have clocks and are resynced" (seed: u64) {
+  var rng = random.new(seed)
+  boards =
+    List.filled_by(1 + rng.below(if rng.chance(0.1) { 134 } else { 3 }), _ => any_board(edit rng))
+  var builder = Builder.new(boards), model = Model { boards }
+  var newest = if rng.chance(0.5) { u64(0) } else { u64.max_value() - (1 << 42) }
+  var time = if rng.chance(0.5) { u64(0) } else { u64.max_value() - 4000 }
+  most_open = 1 + rng.below(20)
+  for _ in 0..400 {
+    if model.events.is_empty() or rng.chance(0.2) {
+      newest += jumps[rng.below(jumps.size)]
+      time += u64(1 + rng.below(10))
+      builder.open(newest, time)
+      model.events.push(ModelEvent { number: newest, time })
+    }
+
+    (board, at) = (u16(rng.below(boards.size)), rng.below(model.events.size))
+    if model.events.size > most_open {
+      event = model.events.remove(at)
+      record = try builder.finish(event.number)
+      expect_same(record, event, boards.size)
+      expect record.bytes.size <= builder.block_size
+      builder.recycle(record)
+    } else if boards[board].clock is not none and rng.chance(0.3) {
+      event = model.events[at].number
+      counter = boards[board].counter_for(event -% u64(rng.below(5)))
+      builder.resync(board, counter, event)
+      model.resyncs.push(Resync { board, counter, event })
+    } else {
+      sent = model.fragment_near(edit rng, board, model.events[at])
+      expect outcome_of(edit builder, sent) == model.add(sent)
+    }
+  }
+
+  for event in model.events {
+    expect_same(try builder.finish(event.number), event, boards.size)
   }
 }
 
