@@ -1,10 +1,11 @@
 // Checks that each payload is copied once. A second copy would need memory, whether for a buffer on
 // the way or for a block that has to grow, so these count what's asked of the heap.
 
-import eventrecords { Board, Builder, ByteOrder, Fragment, Reading, Record }
+import eventrecords { Board, BoardClock, Builder, ByteOrder, Fragment, Reading, Record }
 import sim
 
 const pulse = Reading { channel: 1, charge: 2, time: 3 }
+const trigger_time: u64 = 1000
 
 // The limits are both odd and even, so some payloads need padding.
 fn detector(board_count: Size) -> List<Board> {
@@ -15,7 +16,8 @@ fn detector(board_count: Size) -> List<Board> {
 fn fill_without_allocating(edit builder: Builder, boards: [Board], event: u8) -> Record {
   for number, board in boards {
     readings = List.filled(board.max_readings, pulse)
-    bytes = Fragment.encode(u16(number), event, ByteOrder.all[number % 2], readings)
+    stamp = board.clock.map(_ => trigger_time)
+    bytes = Fragment.encode(u16(number), event, ByteOrder.all[number % 2], readings, stamp)
     expect sim.bytes_allocated(() => { _ = builder.add(bytes) }) == 0
   }
 
@@ -30,6 +32,14 @@ test "once an event is open, filling and finishing it allocates nothing" {
   boards = detector(each(1, 48, 130))
   var builder = Builder.new(boards)
   expect sim.bytes_allocated(() => builder.open(1)) >= builder.block_size
+  _ = fill_without_allocating(edit builder, boards, 1)
+}
+
+test "a time and stamps fit in the room that's reserved" {
+  var boards = detector(48)
+  for edit board in boards[..each(0, 1, 48)] { board.clock = BoardClock { delay: 0, tolerance: 0 } }
+  var builder = Builder.new(boards)
+  builder.open(1, trigger_time)
   _ = fill_without_allocating(edit builder, boards, 1)
 }
 

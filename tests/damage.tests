@@ -1,6 +1,6 @@
 // Pins down which damage to a saved record goes unnoticed. README.md has to name all of it.
 
-import eventrecords { Board, Builder, Damage, Fragment, Reading, RecordView }
+import eventrecords { Board, BoardClock, Builder, Damage, Fragment, Reading, RecordView }
 import random
 
 const pulse = Reading { channel: 1, charge: 2, time: 3 }
@@ -45,6 +45,59 @@ test "any change to one byte is refused, unless it gives another possible record
       var bytes = copy original
       bytes[at] = byte
       expect (at, byte, damage_in(bytes) is none) == (at, byte, goes_unnoticed(at, byte))
+    }
+  }
+}
+
+// Board 0 is lit with the stamp 1010, 1 is dark with the stamp 0, 2 is silent and 3 has no clock.
+// The entries are as in `sample`, the stamps are at 112, 128, 144 and 160, and the readings at 176.
+fn stamped_sample() -> List<u8> {
+  plain = Board { counter_bits: 8, max_readings: 2 }
+  clocked = Board { ..plain, clock: BoardClock { delay: 0, tolerance: 1000 } }
+  var builder = Builder.new([clocked, clocked, clocked, plain])
+  builder.open(7, time: 1000)
+  _ = builder.add(Fragment.encode(0, 7, :little, [pulse, pulse], stamp: 1010))
+  _ = builder.add(Fragment.encode(1, 7, :little, [], stamp: 0))
+  _ = builder.add(Fragment.encode(3, 7, :big, [pulse]))
+  record = builder.finish(7) else panic("the event is open")
+  record.bytes
+}
+
+table goes_unnoticed_with_stamps(at: Int, byte: u8) -> Bool {
+  8..=15 or 24..=31      | _          => true  // The event's number or time
+  112..=119 or 128..=135 | _          => true  // A stamp
+  176..=199              | _          => true  // A reading
+  60 or 76 or 108        | 1 or 2     => true  // The byte order of a board that reported
+  104                    | 2          => true  // An odd count takes in its padding.
+  64                     | 176 or 208 => true  // A dark board's offset is at an edge.
+  136                    | 0          => true  // A stamp of 0 is lost.
+  168                    | 1          => true  // A board without a clock gains a stamp of 0.
+  _                      | _          => false
+}
+
+test "any change to one byte of a record with stamps is refused, unless it gives another record" {
+  original = stamped_sample()
+  for at in 0..original.size {
+    for byte in u8(0)..=255 {
+      if byte == original[at] { continue }
+      var bytes = copy original
+      bytes[at] = byte
+      expect (at, byte, damage_in(bytes) is none)
+        == (at, byte, goes_unnoticed_with_stamps(at, byte))
+    }
+  }
+}
+
+test "one damaged byte can't lose a time of 0" {
+  var builder = Builder.new([Board { counter_bits: 8, max_readings: 2 }])
+  builder.open(7, time: 0)
+  original = (try builder.finish(7)).bytes
+  for at in 0..original.size {
+    for byte in u8(0)..=255 {
+      var bytes = copy original
+      bytes[at] = byte
+      (view, _) = RecordView.parse(bytes) catch _ { continue }
+      expect view.time() is not none
     }
   }
 }
