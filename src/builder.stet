@@ -295,8 +295,9 @@ pub fn Builder.add(edit self, bytes: [u8]) -> Placed fails Rejection {
   @place(Fragment.parse(bytes))
 }
 
-// Adds a fragment whose header has already been read.
-pub fn Builder.place(edit self, fragment: Fragment) -> Placed fails Rejection {
+// Adds a fragment whose header has already been read. It's inline because `add` is slower
+// otherwise.
+pub inline fn Builder.place(edit self, fragment: Fragment) -> Placed fails Rejection {
   claim if fails { identical(self, old self) }
   claim @open_events == old @open_events
   claim if succeeds { (old self).belongs_in(result.event, fragment) }

@@ -106,7 +106,7 @@ pub fn Draft.is_missing(self, board: u16) -> Bool {
   @entries[board].is_silent()
 }
 
-pub fn Draft.add(edit self, board: u16, readings: Readings, stamp: u64? = none) {
+pub inline fn Draft.add(edit self, board: u16, readings: Readings, stamp: u64? = none) {
   require board < @board_count(), @is_missing(board), readings.count() <= u32.max_value()
   require stamp is none or @with_stamps
 
@@ -124,7 +124,7 @@ pub fn Draft.add(edit self, board: u16, readings: Readings, stamp: u64? = none) 
   @missing_count -= 1
   if stamp is some(ticks) { store_stamp(edit @block, @entries.size, board, ticks) }
   @block.extend(readings.payload)
-  @block.grow_to(@block.size.round_up(alignment), 0)
+  if @block.size % alignment != 0 { @block.put_le64(0) }  // Padding is one word or nothing.
 }
 
 pub fn Draft.finish(take self) -> Record {

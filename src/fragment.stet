@@ -53,9 +53,9 @@ pub fn Fragment.parse(bytes: [u8]) -> Fragment fails Rejection {
   }
 
   if bytes.size < header_size { fail :truncated }
-  order: ByteOrder = if is_mark(bytes.load_le16(0)) { :little } else { :big }
+  order: ByteOrder = if bytes[0] == plain_mark >> 8 { :big } else { :little }
   mark = order.load16(bytes, 0)
-  if not is_mark(mark) { fail :no_byte_order_mark }
+  if mark != plain_mark and mark != stamped_mark { fail :no_byte_order_mark }
 
   payload_start = if mark == stamped_mark { header_size + stamp_size } else { header_size }
   size = payload_start + Int(order.load32(bytes, 8)) * reading_size
@@ -69,8 +69,6 @@ pub fn Fragment.parse(bytes: [u8]) -> Fragment fails Rejection {
     stamp: if mark == stamped_mark { order.load64(bytes, header_size) } else { none },
   }
 }
-
-fn is_mark(number: u16) -> Bool { number == plain_mark or number == stamped_mark }
 
 spec fn is_marked_stamped(bytes: [u8]) -> Bool { bytes is [0x7b, 0xda, ..] | [0xda, 0x7b, ..] }
 
