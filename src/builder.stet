@@ -1,6 +1,6 @@
 // Decides which event each fragment belongs to.
 
-part stamped
+part stamped, proofs/counters
 
 must not panic
 
@@ -525,6 +525,13 @@ pub fn Builder.resync(edit self, board: u16, counter: u32, event: u64) fails Bad
   }
 
   @resyncs[board].add(event, sender.counter_for(u64(counter) -% event), @open_events)
+  prove every later: u64 {
+    if later >= event {
+      @expected(board, later) == (counter + later - event) % (1 << sender.counter_bits)
+    }
+  } by {
+    shift_counts_on(event, later, counter, sender.counter_bits)
+  }
 }
 
 // Closes an event and returns its record, in which any board that hasn't reported is silent.

@@ -57,6 +57,14 @@ fn Builder.first_showing(self, number: u16, counter: u32, first: u64, last: u64)
 
     end = min(resyncs.end_of_stretch(start), last)
     ending = board.counter_for(u64(counter) -% u64(resyncs.shift_for(start)))
+    prove every event: u64 {
+      if start <= event <= end {
+        (@expected(number, event) == counter) == could_mean(board, ending, event)
+      }
+    } by {
+      shift_moves_ending(event, resyncs.shift_for(start), counter, board.counter_bits)
+    }
+
     if @first_ending_in(board, ending, start, end) is some(event) { return event }
     if end == last { return none }
     start = end + 1
@@ -77,12 +85,32 @@ fn Builder.first_ending_in(self, board: Board, ending: u32, first: u64, last: u6
     }
   }
 
+  prove every event in @open_events {
+    if could_mean(board, ending, event) { @bucket_of(event) == @bucket_of(ending) }
+  } by {
+    fewer_bits_agree(event, @bucket_bits, board.counter_bits)
+  }
+
   bucket = try @buckets.get(@bucket_of(ending))
   var at = count_before(bucket, first)
   while at < bucket.size and bucket[at].event <= last {
+    invariant every later in at..bucket.size { bucket[later].event >= first }
+    invariant every done in 0..at {
+      bucket[done].event < first or not could_mean(board, ending, bucket[done].event)
+    }
+
+    decreases bucket.size - at
+
     // No number before event + gap has this ending.
     event = bucket[at].event
     gap = board.counter_for(u64(ending) -% event)
+    proof gap_skips_no_ending(event, event, ending, board.counter_bits)
+    prove every later: u64 {
+      if later >= event and could_mean(board, ending, later) { later >= event + gap }
+    } by {
+      gap_skips_no_ending(event, later, ending, board.counter_bits)
+    }
+
     if gap == 0 { return event }
     at = count_before(bucket, try event.checked_add(gap))
   }
@@ -91,5 +119,12 @@ fn Builder.first_ending_in(self, board: Board, ending: u32, first: u64, last: u6
 }
 
 fn count_before(bucket: [Draft], event: u64) -> Size {
+  proved require every later in 0..bucket.size {
+    every earlier in 0..later { bucket[earlier].event < bucket[later].event }
+  }
+
+  claim result <= bucket.size
+  claim every at, draft in bucket { (draft.event < event) == (at < result) }
+
   bucket.partition_point(draft => draft.event < event)
 }

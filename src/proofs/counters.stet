@@ -1,0 +1,32 @@
+// Lemmas about counters that wrap.
+
+part of builder
+
+// A shifted counter shows a value for just the numbers that end in the value minus the shift.
+proof fn shift_moves_ending(event: u64, shift: u32, counter: u32, bits: CounterBits) {
+  require counter < 1 << bits
+
+  claim ((event + shift) % (1 << bits) == counter)
+      == (low_bits(event, bits) == low_bits(u64(counter) -% u64(shift), bits)) by {
+    cases bits
+  }
+}
+
+// The shift that makes one event show a counter has each later one count on from it.
+proof fn shift_counts_on(event: u64, later: u64, counter: u32, bits: CounterBits) {
+  require later >= event
+
+  claim (later + low_bits(u64(counter) -% event, bits)) % (1 << bits)
+      == (counter + later - event) % (1 << bits) by {
+    cases bits
+  }
+}
+
+proof fn gap_skips_no_ending(event: u64, later: u64, ending: u32, bits: CounterBits) {
+  require ending < 1 << bits
+
+  spec gap = low_bits(u64(ending) -% event, bits)
+
+  claim (gap == 0) == (low_bits(event, bits) == ending) by bits
+  claim if later >= event and low_bits(later, bits) == ending { later >= event + gap } by bits
+}
