@@ -64,12 +64,7 @@ fn Resyncs.only_for(self, events: [u64]) -> Resyncs {
   claim every event in events { result.shift_for(event) == @shift_for(event) }
 
   var kept = Resyncs.new()
-  for at, event in events {
-    invariant kept.size() <= at
-    invariant every done in events[..at] { kept.shift_for(done) == @shift_for(done) }
-
-    kept.set_from(event, @shift_for(event))
-  }
+  for event in events { kept.set_from(event, @shift_for(event)) }
 
   kept
 }

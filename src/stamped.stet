@@ -48,11 +48,6 @@ fn Builder.first_showing(self, number: u16, counter: u32, first: u64, last: u64)
   resyncs = @resyncs[number]
   var start = first
   loop {
-    invariant start >= first
-    invariant every event in @open_events {
-      if first <= event < start { @expected(number, event) != counter }
-    }
-
     decreases u64.max_value() - start
 
     end = min(resyncs.end_of_stretch(start), last)

@@ -7,9 +7,7 @@ proof fn shift_moves_ending(event: u64, shift: u32, counter: u32, bits: CounterB
   require counter < 1 << bits
 
   claim ((event + shift) % (1 << bits) == counter)
-      == (low_bits(event, bits) == low_bits(u64(counter) -% u64(shift), bits)) by {
-    cases bits
-  }
+    == (low_bits(event, bits) == low_bits(u64(counter) -% u64(shift), bits))
 }
 
 // The shift that makes one event show a counter has each later one count on from it.
@@ -17,9 +15,7 @@ proof fn shift_counts_on(event: u64, later: u64, counter: u32, bits: CounterBits
   require later >= event
 
   claim (later + low_bits(u64(counter) -% event, bits)) % (1 << bits)
-      == (counter + later - event) % (1 << bits) by {
-    cases bits
-  }
+    == (counter + later - event) % (1 << bits)
 }
 
 proof fn gap_skips_no_ending(event: u64, later: u64, ending: u32, bits: CounterBits) {
