@@ -183,6 +183,15 @@ fn old_record() -> List<u8> {
   ])
 }
 
+test "an event without a time is saved as it always was" {
+  var builder = Builder.new(List.filled(2, Board { counter_bits: 8, max_readings: 4 }))
+  builder.open(1, time: last_tick)
+  builder.recycle(try builder.finish(1))
+  builder.open(2)
+  _ = builder.add(Fragment.encode(0, 2, :big, [pulse]))
+  expect (try builder.finish(2)).bytes == old_record()
+}
+
 test "records with and without times are read back in turn" {
   var builder = builder_with([(1, 0)])
   saved = (try builder.finish(1)).bytes + old_record() + early_record().bytes
