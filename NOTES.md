@@ -1,7 +1,7 @@
 # Notes
 
 ## Open questions
-None.
+- **Will one stamp ever fit events that have thousands of a board's resyncs among them?** The search for a stamped fragment's event takes a step for each, so it's slow then (see README.md's Speed). That takes a tolerance of thousands of triggers, with which `:out_of_step` can't name an event to resync. An index of each board's expected counters would cure it, but every `open`, `finish` and `resync` would pay for that.
 
 ## Rules that must always hold
 1. Every fragment lands in exactly one event, or is rejected with a reason and changes nothing.

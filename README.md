@@ -1,5 +1,5 @@
 # eventrecords
-Assembles fragments from many readout boards into one aligned record for each event. Fragments can come in any order, with short trigger counters that wrap, and in either byte order. Each payload is copied once, into its event's block, and stays in its board's byte order. You read it through a typed view.
+Assembles fragments from many readout boards into one aligned record for each event. Fragments can come in any order, with short trigger counters that wrap, and in either byte order. If a board shares the trigger's clock, its fragments are checked by their timestamps too. Each payload is copied once, into its event's block, and stays in its board's byte order. You read it through a typed view.
 
 Add it to a project with `stet add DIR lab/eventrecords`, where DIR is this folder.
 
@@ -44,26 +44,67 @@ board 2 saw charge 120 on channel 5
 ```
 For a tank of 40 simulated boards, with a picture of each flash, run `stet build demo/main.stet -o tmp/demo && tmp/demo`.
 
+## Clocks, and recovering from a missed trigger
+A board that misses a trigger counts one too few from then on, so by its counter alone, each of its fragments would land one event early. Give it a `BoardClock`, and its fragments have to carry a stamp. A stamp fits an event if it's within `tolerance` ticks, inclusive, of the event's time plus `delay`. Nothing in that sum wraps.
+
+A stamped fragment lands only if exactly one open event fits both its stamp and its counter. If none does, it's `:mistimed` when its stamp fits no open event, and otherwise `:out_of_step`. The builder never resyncs by itself, so it's for you to say what the board now shows:
+
+```stet
+import lab/eventrecords { Board, BoardClock, Builder, Fragment }
+
+fn main() {
+  clock = BoardClock { delay: 10, tolerance: 5 }
+  var builder = Builder.new([Board { counter_bits: 8, max_readings: 64, clock }])
+  for event in u64(1)..=4 { builder.open(event, time: 1000 * event) }
+
+  // The board misses trigger 2.
+  arrivals = [
+    Fragment.encode(0, 1, :big, [], stamp: 1010),
+    Fragment.encode(0, 2, :big, [], stamp: 3010),
+    Fragment.encode(0, 3, :big, [], stamp: 4010),
+  ]
+
+  for bytes in arrivals {
+    placed = builder.add(bytes) catch :out_of_step(board, counter, some(event)) {
+      Console.print("board {board} shows {counter} for event {event}")
+      builder.resync(board, counter, event)
+      builder.add(bytes)
+    }
+
+    Console.print("landed in event {placed.event}")
+  }
+}
+```
+```text
+landed in event 1
+board 0 shows 2 for event 3
+landed in event 3
+landed in event 4
+```
+**Where one stamp fits two triggers and only one is open, a healthy board can look out of step.** If the fragment's own event is finished or not yet open, the rejection names the other one, and a resync would put the board's light in the wrong events. So only resync as above if your triggers are always more than twice the tolerance apart, or you've checked that no other trigger fits the stamp.
+
 ## Calls
 | Call | What it does |
 |-|-|
-| `Builder.new(boards)` | Takes 1 to 65,536 boards, numbered from 0. Each has a counter of 1 to 32 bits, which are the low bits of the event's number. |
-| `builder.open(event)` | Starts an event. Numbers have to rise, and may skip. |
+| `Builder.new(boards)` | Takes 1 to 65,536 boards, numbered from 0. Each has a counter of 1 to 32 bits, which are the low bits of the event's number, and may have a `clock`. |
+| `builder.open(event, time)` | Starts an event. Numbers have to rise, and may skip, or it fails with `OutOfOrder`. Times have to rise too, and can only be left out if no board has a clock, or it fails with `BadTime`. |
 | `builder.add(bytes)` | Places a fragment, and says which event it went to and whether that's now complete. Otherwise it fails with a [`Rejection`](src/rejection.stet). |
 | `builder.place(fragment)` | The same, if you read your boards' headers yourself. See `Readings.from_payload`. |
+| `builder.resync(board, counter, event)` | Says that a board with a clock shows this counter for an open event, and counts on from there for every later one. That overrides its resyncs from that event on, and earlier events expect what they did. It can fail with `BadResync`. |
 | `builder.open_events` | Lists the open events, oldest first. |
 | `builder.finish(event)` | Closes an event, complete or not, and returns its `Record`. |
 | `builder.recycle(record)` | Lets a later event use the record's memory. |
 | `record.bytes`, `record.view()` | Give the block to save or send, and a view of it. |
 | `RecordView.parse(bytes)` | Checks a saved record, and returns a view of it and the bytes after it. |
 | `view.readout(board)` | Returns `:silent`, `:dark` or `:lit(readings)`. Readings have `count()`, `get(i)`, `iter()`, `list()`, `payload` and `order`. |
+| `view.time()`, `view.stamp(board)` | Give the event's time and the stamp that landed, or none if there wasn't one. |
 | `view.missing_bitmap()`, `view.missing_boards()` | Name the silent boards, as 64-bit words or as a list. |
 
 The formats are at the top of [src/fragment.stet](src/fragment.stet), [src/readings.stet](src/readings.stet) and [src/record.stet](src/record.stet).
 
 ## What's up to you
-- **Open an event before its fragments come, and keep it open while they still could.** Only open events are matched. If a fragment's own event isn't open, but one that's a whole number of counter laps away is, nothing tells them apart and it lands in that one. That event's own fragment is then rejected as a duplicate. This goes for a repeat too, so if your link can repeat a fragment a lap late, even a complete event has to stay open.
-- **Keep the open events within one lap of the shortest counter.** Beyond that, fragments are rejected as ambiguous. Drop those, since adding one again after finishing one of its events would be a guess.
+- **Open an event before its fragments come, and keep it open while they still could.** Only open events are matched. If an unstamped fragment's own event isn't open, but one that's a whole number of counter laps away is, nothing tells them apart and it lands in that one. That event's own fragment is then rejected as a duplicate. This goes for a repeat too, so if your link can repeat a fragment a lap late, even a complete event has to stay open.
+- **Keep the open events within one lap of the shortest counter that has no clock.** Beyond that, its fragments are rejected as ambiguous, as is one whose stamp and counter both fit two events. Drop those, since adding one again after finishing one of its events would be a guess.
 - **Set `max_readings` to what a board can really send.** Each open event reserves `builder.block_size` bytes, which is room for every board's largest fragment. If the machine can't reserve that much, `open` runs out of memory.
 - **To keep many records in memory, keep copies.** A finished record still holds its whole block, however few bytes it has. `kept.push(copy record)` keeps just those bytes, and then you can recycle the original. A builder holds each recycled block until an event needs it.
 
@@ -74,8 +115,9 @@ Neither fragments nor records have a checksum, so add your own if your link or y
 
 | What changed | What you read |
 |-|-|
-| The event's number, or a reading | The wrong value |
+| The event's number or time, a stamp or a reading | The wrong value |
 | A board's state, from 1 to 2 or back | Its readings in the wrong byte order. A dark board is still dark. |
+| The flag that says whether a board that reported has a stamp | A stamp of 0 where there was none, or the reverse |
 | An odd count, up by one | An extra reading of all zeros, which was padding |
 | An even count, down by one, if the last reading is all zeros | The readings without that one |
 | A dark board's offset, to the edge of another payload | No difference |
@@ -83,41 +125,47 @@ Neither fragments nor records have a checksum, so add your own if your link or y
 
 Several changes that agree can do more. For example, if the directory entries of two boards that reported trade places, each shows the other's readings.
 
-In a fragment, damage to a reading isn't noticed. Nor is damage to its board or its counter, if they then name another empty place that it fits. It lands there, and that place's own fragment is rejected as a duplicate.
+In a fragment, damage to a reading isn't noticed. Nor is damage that leaves its stamp within the tolerance, or damage to its board, its counter or its stamp, if they then name another empty place that it fits. It lands there, and that place's own fragment is rejected as a duplicate.
 
 ## What's proved
 Assembling, whether by `add` or by `place`:
-- A fragment parses exactly if it has a byte order mark and the length that its header gives. Its board, counter and payload are the bytes that the format says, in its own byte order. What `Fragment.encode` writes parses back to what it was given.
-- A fragment is accepted exactly if it parses, is within its board's limits, could mean just one open event, and is that board's first for it. It fills its board's empty place in that event, and changes no other.
-- A rejected fragment changes nothing, and the reason that's given is its first fault, in the order that NOTES.md lists.
+- A fragment parses exactly if it has a byte order mark and the length that its header gives. Its board, counter, stamp and payload are the bytes that the format says, in its own byte order. What `Fragment.encode` writes parses back to what it was given.
+- A fragment is accepted exactly if it parses, has a stamp just if its board has a clock, is within its board's limits, could mean just one open event, and is that board's first for it. It fills its board's empty place in that event, and changes no other.
+- A stamped fragment could mean just the open events that its stamp fits, and for which its board should show its counter.
+- A rejected fragment changes nothing, and the reason that's given is its first fault, in the order that NOTES.md lists. `:out_of_step` names an event exactly if that's the only open one that the stamp fits.
 - `is_complete` is true exactly if every board has reported for that event.
 - An event starts with every board missing. Opening or finishing one doesn't disturb the others, and one that's finished is never open again. An event and its accepted fragments only leave a builder by `finish`.
-- `open` fails exactly if the number doesn't rise, and then gives the last one that was opened.
+- `open` fails exactly if the number doesn't rise, a time is needed and missing, or the time doesn't rise. It gives the first of those reasons, with the last number or time, and changes nothing.
+- Until it's resynced, a board should show the low bits of each event's number. Only `resync` changes that, and the board then counts on from the given counter for that event and all later ones. A resync changes no accepted fragment, and nothing that's expected of another board or an earlier open event. One that's refused gives its first fault, and changes nothing.
 - An event's block is never larger than `block_size`.
-- A finished record gives back each lit board's payload, byte for byte, with its byte order. A board reads as silent exactly if no fragment of its was placed, and as dark exactly if its fragment was empty.
+- A finished record gives back each lit board's payload, byte for byte, with its byte order. It gives exactly the time that the event was opened with and the stamps that landed. A board reads as silent exactly if no fragment of its was placed, and as dark exactly if its fragment was empty.
 
-These are about the event that a fragment's counter names among the open ones. That it's the fragment's true event is [up to you](#whats-up-to-you).
+These are about the event that a fragment's counter and stamp name among the open ones. That it's the fragment's true event is [up to you](#whats-up-to-you).
 
 Reading:
 - Every record, whether it was finished or parsed, keeps to the format, whose rules are in [src/format.stet](src/format.stet). Each payload's offset and the total size are multiples of 16, no two payloads overlap, and all padding is zeros.
 - `RecordView.parse` accepts bytes exactly if they begin with such a record. A finished record always reads back as it was, whatever is saved after it. One that's cut short anywhere is refused as `:truncated`.
 - `missing_bitmap` and `missing_boards` name exactly the boards that read as silent.
+- `time` and `stamp` give what the record's bytes say. A silent board never has a stamp, and nor does any board of an event without a time.
 - `readout` gives what the board's directory entry says. `get`, `list` and each step of `iter` decode a reading's fields as the format says, in the board's byte order.
 
-No fragment or saved record can make the package panic, short of running out of memory.
+No fragment, time, resync or saved record can make the package panic, short of running out of memory.
 
 ## What's only tested or checked
 - **That a payload is copied once.** The proofs show that `block_size` is enough room, but don't see memory. [tests/copying.tests](tests/copying.tests) checks that `open` reserves it, that `add` and `finish` then allocate nothing, and that a recycled block is used again. Nothing but the benchmark would notice a second copy within the block.
 - **That skipping event numbers doesn't slow `add`.** It's proved that an event is only stored together with those that some board can't tell from it. [test/skipping.stet](test/skipping.stet) times it.
-- **The table of unnoticed damage.** [tests/damage.tests](tests/damage.tests) tries every change to one byte of a sample record, and other numbers of boards. The table isn't proved to be complete.
+- **That stamped fragments stay quick with 65,536 events open.** [test/backlog.stet](test/backlog.stet) times it.
+- **That resyncs don't pile up in memory.** It's proved that just after a resync, the board keeps at most two for each open event, and one more. The bytes were only measured by hand, over 30 million resyncs.
+- **That an event without a time has the bytes that it always had.** [tests/clocks.tests](tests/clocks.tests) writes and reads a record from before there were times.
+- **The table of unnoticed damage.** [tests/damage.tests](tests/damage.tests) tries every change to one byte of sample records with and without stamps, and other numbers of boards. The table isn't proved to be complete.
 - **Which `Damage` a record gets,** if it isn't just cut short. Most messages' wording isn't tested.
 
-The whole builder is also compared with [a plain model](tests/model.tests), with 1 to 134 boards.
+The whole builder is also compared with [a plain model](tests/model.tests), with 1 to 134 boards, with and without clocks and resyncs.
 
-The number of boards given to `Builder.new`, the board given to `readout` and the number of readings given to `Fragment.encode` are checked at run time, and panic if they're out of range.
+The number of boards given to `Builder.new`, the board given to `readout` or `stamp` and the number of readings given to `Fragment.encode` are checked at run time, and panic if they're out of range.
 
 ## Speed
-`stet build bench/main.stet -o tmp/bench && tmp/bench` times it. On one core of a Xeon server, with 48 boards and 16 events' fragments shuffled together:
+`stet build bench/main.stet -o tmp/bench && tmp/bench` times it. On one core of a Xeon server, with 48 boards that have no clocks and 16 events' fragments shuffled together:
 
 | Mean payload | Assembling a fragment | Only copying it | Events a second |
 |-|-:|-:|-:|
@@ -127,3 +175,8 @@ The number of boards given to `Builder.new`, the board given to `readout` and th
 Those recycle their records. With 25 MB blocks that are mostly empty, it's 25 times slower if you don't.
 
 Within one lap of the shortest counter, `add` doesn't search the other open events. `finish` takes time in proportion to how many newer ones are open, which is about 10 µs for 65,536.
+
+A stamped fragment's event is found by binary search. With 48 boards and 65,536 events open, `add` took about 160 ns, and 260 ns with every board resynced at every event. Three things are slower:
+- Each of the board's resyncs among the events that one stamp fits adds about 40 ns. That only tells if the tolerance spans hundreds of them.
+- If the board's counter is wider than the detector's shortest, each of its laps among those events can add a search too.
+- `finish` also shifts the open events that the shortest counter can't tell from its own. With a 1-bit counter and 65,536 open, that makes it four times slower.
