@@ -1,7 +1,7 @@
 # Notes
 
 ## Open questions
-- **Will one stamp ever fit events that have thousands of a board's resyncs among them?** The search for a stamped fragment's event takes a step for each, so it's slow then (see README.md's Speed). That takes a tolerance of thousands of triggers, with which `:out_of_step` can't name an event to resync. An index of each board's expected counters would cure it, but every `open`, `finish` and `resync` would pay for that.
+- **Should a raised limit reach an event that already has readings, at the price of copying them again?** The ticket says that a higher limit lets larger fragments in. But such an event's block can't grow without moving its payloads, which rule 5 forbids, and using room that other boards left would make the answer depend on their limits, which rule 13 forbids. So a fragment that's too large for its board's room in that event is rejected as `:no_room`.
 
 ## Rules that must always hold
 1. Every fragment lands in exactly one event, or is rejected with a reason and changes nothing.
@@ -15,12 +15,16 @@
 9. A stamped fragment lands only in an event that both its stamp and its counter fit, and only if no other open event fits both.
 10. A resync never moves or loses an accepted fragment, and changes nothing that's expected of another board or an earlier event.
 11. I read back exactly the time and stamps that were given, and every rule for records holds for these too.
+12. No fragment is accepted with more readings than its board's limit at that moment.
+13. Changing one board's limit changes no answer for another board's fragments, and a refused change changes nothing.
 
 ## Other rules
 - A board's first accepted fragment for an event stands, with its stamp, and a later one is rejected as a duplicate, even if it differs.
 - A fragment is ambiguous even if the board has already reported for one of the two events, or that event is complete, since the fragment could be a repeat.
 - A board whose only fragment was rejected reads as silent.
-- If a fragment has several faults, its reason is the first of: its format, its board, a stamp that's missing or unexpected, its counter's width, its number of readings, its event, and being a duplicate.
+- If a fragment has several faults, its reason is the first of: its format, its board, a stamp that's missing or unexpected, its counter's width, its number of readings, its event, being a duplicate, and its room in that event.
+- A board's room in an event is the higher of its limits when the event was opened and when the event's first readings landed, rounded up to an even number.
+- Rule 13 is about the change itself. Whether the changed board's fragments then land still counts toward an event's being complete, and toward its having readings.
 - An event's time has to be higher than the last time that was given, even if that event is finished, or events without a time were opened since.
 - If both an event's number and its time are wrong, `open` refuses the number. A refused `open` uses up neither.
 - A resync is refused, and changes nothing, for the first of: an unknown board, a board without a clock, too wide a counter, and an event that isn't open.
