@@ -82,6 +82,7 @@ BadResync is Shown {
 // It's unique because a copy could put a fragment in a second record.
 pub unique type Builder {
   boards: List<Board>,
+  limits: Frozen<List<u32>>,  // Each board's max_readings, for drafts to share
   has_clocks: Bool,
   resyncs: List<Resyncs>,  // By board
   // How many bytes are reserved for each open event.
@@ -172,11 +173,16 @@ pub unique type Builder {
     }
   }
 
+  claim every _, bucket in @buckets {
+    every draft in bucket { draft.limits.value == @limits.value }
+  }
+
   // No block outgrows the room that's reserved for it, which would copy its payloads again.
+  claim @limits.value == limits_of(@boards)
   claim @block_size == size_with(limits_of(@boards), @has_clocks)
   claim every _, bucket in @buckets {
     every draft in bucket {
-      draft.is_within(limits_of(@boards)) and draft.size() <= @block_size
+      draft.is_within_limits() and draft.size() <= draft.capacity()
     }
   }
 
@@ -219,11 +225,13 @@ pub fn Builder.new(boards: [Board]) -> Builder {
 
   narrowest = boards.min_by(board => board.counter_bits) else never
   has_clocks = boards.any(board => board.clock is not none)
+  limits = Frozen.of(boards.map(board => board.max_readings))
   Builder {
     boards,
+    limits,
     has_clocks,
     resyncs: List.filled(boards.size, Resyncs.new()),
-    block_size: largest_record(boards.map(board => board.max_readings), has_clocks),
+    block_size: largest_record(limits.value, has_clocks),
     bucket_bits: narrowest.counter_bits,
   }
 }
@@ -263,8 +271,8 @@ pub fn Builder.open(edit self, event: u64, time: u64? = none) fails OutOfOrder |
     fail BadTime.not_after(last)
   }
 
-  draft = Draft.new(event, @boards.size, @block_size, @spares.pop(), time, @has_clocks)
-  proof fits_largest_record(draft, limits_of(@boards))
+  draft = Draft.new(event, @limits, @block_size, @spares.pop(), time, @has_clocks)
+  proof fits_largest_record(draft)
   @buckets.get_or_insert(@bucket_of(event), []).push(draft)
   @open_events.push(event)
   if @has_clocks and time is some(ticks) { @open_times.push(ticks) }
@@ -340,7 +348,7 @@ pub inline fn Builder.place(edit self, fragment: Fragment) -> Placed fails Rejec
   if not draft.is_missing(fragment.board) { fail :duplicate(draft.event) }
 
   draft.add(fragment.board, fragment.readings, fragment.stamp)
-  proof fits_largest_record(draft, limits_of(@boards))
+  proof fits_largest_record(draft)
   Placed { event: draft.event, is_complete: draft.missing_count == 0 }
 }
 

@@ -7,10 +7,12 @@ pub type Draft {
   pub readonly event: u64,
   pub readonly time: u64?,
   pub readonly with_stamps: Bool,
+  // The limits that the block has room for, by board. Most drafts share their builder's list.
+  pub readonly limits: Frozen<List<u32>>,
   block: List<u8>,
   entries: List<Entry>,
   pub readonly missing_count: Size,
-} where 1 <= entries.size <= max_boards
+} where 1 <= entries.size <= max_boards and limits.value.size == entries.size
   claim @missing_count == @entries.count(entry => entry.is_silent())
   claim @block.size >= payloads_start(@entries.size, @with_stamps) and @block.size % 16 == 0
   claim is_laid_out(@entries, payloads_start(@entries.size, @with_stamps), @block.size)
@@ -36,15 +38,16 @@ pub spec fn size_with(counts: [u32], with_stamps: Bool) -> Int {
 
 pub spec fn Draft.size(self) -> Int { @block.size }
 
-pub spec fn Draft.is_within(self, max_readings: [u32]) -> Bool {
-  max_readings.size == @entries.size
-    and every board, entry in @entries { entry.count <= max_readings[board] }
+pub spec fn Draft.capacity(self) -> Int { size_with(@limits.value, @with_stamps) }
+
+pub spec fn Draft.is_within_limits(self) -> Bool {
+  every board, entry in @entries { room_for(entry.count) <= room_for(@limits.value[board]) }
 }
 
-pub proof fn fits_largest_record(draft: Draft, max_readings: [u32]) {
-  require draft.is_within(max_readings)
+pub proof fn fits_largest_record(draft: Draft) {
+  require draft.is_within_limits()
 
-  claim draft.size() <= size_with(max_readings, draft.with_stamps)
+  claim draft.size() <= draft.capacity()
 }
 
 // Returns the size of a record in which each board has sent as many readings as it can.
@@ -68,18 +71,19 @@ pub fn largest_record(max_readings: [u32], with_stamps: Bool = false) -> Size {
 // there's a spare record, its memory is used.
 pub fn Draft.new(
   event: u64,
-  board_count: BoardCount,
+  take limits: Frozen<List<u32>>,
   capacity: Size,
   take spare: Record? = none,
   time: u64? = none,
   with_stamps: Bool = false,
 ) -> Draft {
-  require time is not none or not with_stamps
+  require 1 <= limits.value.size <= max_boards, time is not none or not with_stamps
 
-  claim result.with_stamps == with_stamps
-  claim result.event == event and result.time == time and result.board_count() == board_count
-  claim every board in 0..board_count { result.sent(board) is none }
+  claim result.with_stamps == with_stamps and result.limits.value == limits.value
+  claim result.event == event and result.time == time
+  claim every board in 0..result.board_count() { result.sent(board) is none }
 
+  board_count = limits.value.size
   var block = match take spare {
     some(record) => record.bytes
     none => List<u8>()
@@ -92,6 +96,7 @@ pub fn Draft.new(
     event,
     time,
     with_stamps,
+    limits,
     block,
     entries: List.filled(board_count, silent_entry),
     missing_count: board_count,
@@ -111,7 +116,7 @@ pub inline fn Draft.add(edit self, board: u16, readings: Readings, stamp: u64? =
   require stamp is none or @with_stamps
 
   claim @event == old @event and @time == old @time and @board_count() == (old self).board_count()
-  claim @with_stamps == old @with_stamps
+  claim @with_stamps == old @with_stamps and identical(@limits, old @limits)
   claim @sent(board) == (readings.payload, readings.order, stamp)
   claim every other in 0..@board_count() {
     other == board or @sent(other) == (old self).sent(other)
