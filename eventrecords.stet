@@ -25,6 +25,7 @@ pub type CounterBits = builder.CounterBits
 pub type OutOfOrder = builder.OutOfOrder
 pub type BadTime = builder.BadTime
 pub type BadResync = builder.BadResync
+pub type BadLimit = builder.BadLimit
 pub type Placed = builder.Placed
 pub type Rejection = rejection.Rejection
 

@@ -79,13 +79,19 @@ BadResync is Shown {
   }
 }
 
+pub type BadLimit = unknown_board
+
+BadLimit is Shown {
+  fn text(self) -> Text { "the detector has no such board" }
+}
+
 // It's unique because a copy could put a fragment in a second record.
 pub unique type Builder {
   boards: List<Board>,
   limits: Frozen<List<u32>>,  // Each board's max_readings, for drafts to share
   has_clocks: Bool,
   resyncs: List<Resyncs>,  // By board
-  // How many bytes are reserved for each open event.
+  // How many bytes are reserved for an event that's opened now.
   pub readonly block_size: Size,
   // The numbers of the open events, oldest first.
   pub readonly open_events: List<u64> = [],
@@ -100,7 +106,7 @@ pub unique type Builder {
   spares: List<Record> = [],
 }
   claim 1 <= @boards.size <= max_boards
-  claim every method { @boards == old @boards }
+  claim every method except [set_max_readings] { @boards == old @boards }
   claim every board in @boards { @bucket_bits <= board.counter_bits }
   claim any board in @boards { @bucket_bits == board.counter_bits }
   claim every event in @open_events { @last_opened is some(last) and event <= last }
@@ -173,10 +179,6 @@ pub unique type Builder {
     }
   }
 
-  claim every _, bucket in @buckets {
-    every draft in bucket { draft.limits.value == @limits.value }
-  }
-
   // No block outgrows the room that's reserved for it, which would copy its payloads again.
   claim @limits.value == limits_of(@boards)
   claim @block_size == size_with(limits_of(@boards), @has_clocks)
@@ -196,6 +198,12 @@ spec fn Builder.is_closed(self, event: u64) -> Bool {
 // The payload that an open event has from a board, its byte order and its stamp.
 spec fn Builder.sent(self, event: u64, board: Int) -> ([u8], ByteOrder, u64?)? {
   (try @draft(event)).sent(board)
+}
+
+// The limit that an open event has room for, for a board.
+spec fn Builder.room(self, event: u64, board: Int) -> Int {
+  draft = @draft(event) else return 0
+  draft.limits.value.get(board) else 0
 }
 
 // The counter that a board should show for an event.
@@ -260,7 +268,9 @@ pub fn Builder.open(edit self, event: u64, time: u64? = none) fails OutOfOrder |
   }
 
   claim if succeeds {
-    every board in 0..@boards.size { @sent(event, board) is none }
+    every number, board in @boards {
+      @sent(event, number) is none and @room(event, number) == board.max_readings
+    }
   }
 
   claim every other in old @open_events { identical(@draft(other), (old self).draft(other)) }
@@ -346,6 +356,7 @@ pub inline fn Builder.place(edit self, fragment: Fragment) -> Placed fails Rejec
 
   edit draft = bucket[at]
   if not draft.is_missing(fragment.board) { fail :duplicate(draft.event) }
+  if not draft.has_room(fragment.board, fragment.readings.count()) { fail :no_room(draft.event) }
 
   draft.add(fragment.board, fragment.readings, fragment.stamp)
   proof fits_largest_record(draft)
@@ -360,6 +371,12 @@ spec fn Builder.belongs_in(self, event: u64, fragment: Fragment) -> Bool {
     and fragment.readings.payload.size <= 8 * board.max_readings
     and @is_only_match(fragment, event)
     and @sent(event, fragment.board) is none
+    and @has_room(event, fragment)
+}
+
+spec fn Builder.has_room(self, event: u64, fragment: Fragment) -> Bool {
+  room = @room(event, fragment.board)
+  fragment.readings.payload.size <= 8 * (room + room % 2)
 }
 
 spec fn Builder.is_only_match(self, fragment: Fragment, event: u64) -> Bool {
@@ -405,8 +422,13 @@ spec fn Builder.is_first_fault(self, reason: Rejection, fragment: Fragment) -> B
   if fragment.counter >= 1 << board.counter_bits { return reason is :counter_too_wide }
   if fragment.readings.payload.size > 8 * board.max_readings { return reason is :too_many_readings }
 
-  :duplicate(only) = reason else return @explains_no_match(reason, fragment)
-  @is_only_match(fragment, only) and @sent(only, fragment.board) is not none
+  match reason {
+    :duplicate(only) => @is_only_match(fragment, only) and @sent(only, fragment.board) is not none
+    :no_room(only) => @is_only_match(fragment, only)
+      and @sent(only, fragment.board) is none
+      and not @has_room(only, fragment)
+    else => @explains_no_match(reason, fragment)
+  }
 }
 
 // Whether a reason is the right one for a fragment that matches no open event, or several.
@@ -542,6 +564,17 @@ pub fn Builder.resync(edit self, board: u16, counter: u32, event: u64) fails Bad
   }
 }
 
+// Returns a board's current limit on readings, or none if the detector has no such board.
+pub fn Builder.max_readings(self, board: u16) -> u32? { @boards.get(board)?.max_readings }
+
+// Sets a board's limit for the fragments that come from now on. Those that have landed stay.
+pub fn Builder.set_max_readings(edit self, board: u16, max_readings: u32) fails BadLimit {
+  edit changed = @boards.get(board) else fail :unknown_board
+  changed.max_readings = max_readings
+  @limits.edit_value(limits => { limits[board] = max_readings })
+  @block_size = largest_record(@limits.value, @has_clocks)
+}
+
 // Closes an event and returns its record, in which any board that hasn't reported is silent.
 // Returns none if the event isn't open.
 pub fn Builder.finish(edit self, event: u64) -> Record? {
@@ -555,7 +588,8 @@ pub fn Builder.finish(edit self, event: u64) -> Record? {
     record.view().event() == event
       and record.view().time() == (old self).time_of(event)
       and record.view().board_count == @boards.size
-      and record.bytes.size <= @block_size
+      and (old self).draft(event) is some(finished)
+      and record.bytes.size <= finished.capacity()
       and every board in 0..@boards.size { record.shows(board, (old self).sent(event, board)) }
   }
 

@@ -111,6 +111,15 @@ pub fn Draft.is_missing(self, board: u16) -> Bool {
   @entries[board].is_silent()
 }
 
+// Whether this many readings fit in a board's own part of the block, counting its padding.
+pub fn Draft.has_room(self, board: u16, count: Size) -> Bool {
+  require board < @board_count()
+
+  claim result == (8 * count <= room_for(@limits.value[board]))
+
+  count <= Int(@limits.value[board]).round_up(alignment / reading_size)
+}
+
 pub inline fn Draft.add(edit self, board: u16, readings: Readings, stamp: u64? = none) {
   require board < @board_count(), @is_missing(board), readings.count() <= u32.max_value()
   require stamp is none or @with_stamps

@@ -14,6 +14,7 @@ pub type Rejection =
   | out_of_step(u16, u32, u64?)  // Its board and counter, and the event if its stamp fits just one.
   | ambiguous(u64, u64)          // These are the two oldest open events that it could belong to.
   | duplicate(u64)
+  | no_room(u64)  // It's within a raised limit, but too large for the room that this event has.
 
 Rejection is Shown {
   fn text(self) -> Text {
@@ -34,6 +35,7 @@ Rejection is Shown {
         "board {board} is out of step: it shows {counter} for one of several events"
       :ambiguous(first, second) => "the counter could mean event {first} or event {second}"
       :duplicate(event) => "the board has already reported for event {event}"
+      :no_room(event) => "event {event} only has room for the board's earlier max_readings"
     }
   }
 }
