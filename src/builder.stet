@@ -99,6 +99,8 @@ pub unique type Builder {
   open_times: List<u64> = [],
   last_opened: u64? = none,
   last_time: u64? = none,
+  // The last event that was opened before a limit rose. Later ones have room for today's limits.
+  newest_at_raise: u64? = none,
   // The open events, by what the narrowest counter shows for them. Every counter has those bits, so
   // every event that a fragment could mean is in one bucket, and is usually alone there.
   buckets: Map<u64, List<Draft>> = Map(),
@@ -176,6 +178,13 @@ pub unique type Builder {
       every other in bucket {
         any board in @boards { board.confuses(draft.event, other.event) }
       }
+    }
+  }
+
+  claim every _, bucket in @buckets {
+    every draft in bucket {
+      (@newest_at_raise is some(newest) and draft.event <= newest)
+        or every number, board in @boards { board.max_readings <= draft.limits.value[number] }
     }
   }
 
@@ -356,11 +365,26 @@ pub inline fn Builder.place(edit self, fragment: Fragment) -> Placed fails Rejec
 
   edit draft = bucket[at]
   if not draft.is_missing(fragment.board) { fail :duplicate(draft.event) }
-  if not draft.has_room(fragment.board, fragment.readings.count()) { fail :no_room(draft.event) }
+
+  if @newest_at_raise is some(newest) and draft.event <= newest {
+    ensure_room(edit draft, fragment.board, fragment.readings.count(), @limits.value)
+  }
 
   draft.add(fragment.board, fragment.readings, fragment.stamp)
   proof fits_largest_record(draft)
   Placed { event: draft.event, is_complete: draft.missing_count == 0 }
+}
+
+// An event's first readings are its last chance to grow for limits that have been raised. After
+// that, a board only has its own room, so that no answer depends on another board's limit.
+fn ensure_room(edit draft: Draft, board: u16, count: Size, limits: [u32]) fails Rejection {
+  require board < draft.board_count(), limits.size == draft.board_count()
+
+  if draft.has_readings() {
+    if not draft.has_room(board, count) { fail :no_room(draft.event) }
+  } else if count > 0 {
+    draft.make_room(limits)
+  }
 }
 
 // Whether a fragment suits its board, and has an empty place in an event. It's never a guess: that
@@ -376,7 +400,11 @@ spec fn Builder.belongs_in(self, event: u64, fragment: Fragment) -> Bool {
 
 spec fn Builder.has_room(self, event: u64, fragment: Fragment) -> Bool {
   room = @room(event, fragment.board)
-  fragment.readings.payload.size <= 8 * (room + room % 2)
+  not @has_readings(event) or fragment.readings.payload.size <= 8 * (room + room % 2)
+}
+
+spec fn Builder.has_readings(self, event: u64) -> Bool {
+  @draft(event) is some(draft) and draft.has_readings()
 }
 
 spec fn Builder.is_only_match(self, fragment: Fragment, event: u64) -> Bool {
@@ -568,8 +596,10 @@ pub fn Builder.resync(edit self, board: u16, counter: u32, event: u64) fails Bad
 pub fn Builder.max_readings(self, board: u16) -> u32? { @boards.get(board)?.max_readings }
 
 // Sets a board's limit for the fragments that come from now on. Those that have landed stay.
+// An event that already has readings can't grow, so it may have `:no_room` for a higher limit.
 pub fn Builder.set_max_readings(edit self, board: u16, max_readings: u32) fails BadLimit {
   edit changed = @boards.get(board) else fail :unknown_board
+  if max_readings > changed.max_readings { @newest_at_raise = @last_opened }
   changed.max_readings = max_readings
   @limits.edit_value(limits => { limits[board] = max_readings })
   @block_size = largest_record(@limits.value, @has_clocks)

@@ -67,7 +67,7 @@ pub fn largest_record(max_readings: [u32], with_stamps: Bool = false) -> Size {
   size
 }
 
-// All of the capacity is reserved now, since a block that grew would copy its payloads again. If
+// The capacity is reserved before any payload, since a block that grew would copy them again. If
 // there's a spare record, its memory is used.
 pub fn Draft.new(
   event: u64,
@@ -109,6 +109,42 @@ pub fn Draft.is_missing(self, board: u16) -> Bool {
   require board < @board_count()
 
   @entries[board].is_silent()
+}
+
+pub fn Draft.has_readings(self) -> Bool {
+  claim result
+    == any board in 0..@board_count() { @sent(board) is some((payload, _, _)) and payload.size > 0 }
+
+  @block.size > payloads_start(@entries.size, @with_stamps)
+}
+
+// Reserves room for any of these limits that's higher than the draft's. That may move the block, so
+// it can't be done once there's a payload to copy.
+pub fn Draft.make_room(edit self, limits: [u32]) {
+  require limits.size == @board_count()
+  proved require not @has_readings()
+
+  claim identical(self, Draft { ..old self, limits: @limits })
+  claim every board, limit in limits {
+    @limits.value[board] == max(limit, (old @limits).value[board])
+  }
+
+  if not is_any_higher(limits, @limits.value) { return }
+  @limits =
+    Frozen.of(List.filled_by(limits.size, board => max(limits[board], @limits.value[board])))
+  @block.reserve_exact(largest_record(@limits.value, @with_stamps) - @block.size)
+}
+
+fn is_any_higher(limits: [u32], others: [u32]) -> Bool {
+  require limits.size == others.size
+
+  claim result == any board in 0..limits.size { limits[board] > others[board] }
+
+  for board, limit in limits {
+    if limit > others[board] { return true }
+  }
+
+  false
 }
 
 // Whether this many readings fit in a board's own part of the block, counting its padding.

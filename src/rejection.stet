@@ -14,7 +14,7 @@ pub type Rejection =
   | out_of_step(u16, u32, u64?)  // Its board and counter, and the event if its stamp fits just one.
   | ambiguous(u64, u64)          // These are the two oldest open events that it could belong to.
   | duplicate(u64)
-  | no_room(u64)  // It's within a raised limit, but too large for the room that this event has.
+  | no_room(u64)  // Its board's limit was raised after this event's first readings had landed.
 
 Rejection is Shown {
   fn text(self) -> Text {

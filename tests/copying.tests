@@ -13,8 +13,14 @@ fn detector(board_count: Size) -> List<Board> {
 }
 
 // Returns the record of an open event, in which every board has sent all that it can.
-fn fill_without_allocating(edit builder: Builder, boards: [Board], event: u8) -> Record {
-  for number, board in boards {
+fn fill_without_allocating(
+  edit builder: Builder,
+  boards: [Board],
+  event: u8,
+  first_board: Size = 0,
+) -> Record {
+  for number in first_board..boards.size {
+    board = boards[number]
     readings = List.filled(board.max_readings, pulse)
     stamp = board.clock.map(_ => trigger_time)
     bytes = Fragment.encode(u16(number), event, ByteOrder.all[number % 2], readings, stamp)
@@ -62,6 +68,39 @@ test "a block from a smaller detector grows before any payload is in it" {
   builder.recycle(smaller.finish(1) else panic("the event is open"))
   builder.open(1)
   _ = fill_without_allocating(edit builder, boards, 1)
+}
+
+test "an event that's open when limits rise grows before any payload is in it" {
+  var builder = Builder.new(List.filled(48, Board { counter_bits: 8, max_readings: 2 }))
+  builder.open(1)
+  (boards, reserved) = (detector(48), builder.block_size)
+  for number, board in boards { builder.set_max_readings(u16(number), board.max_readings) }
+
+  first = Fragment.encode(0, 1, :big, List.filled(boards[0].max_readings, pulse))
+  expect sim.bytes_allocated(() => { _ = builder.add(first) }) >= builder.block_size - reserved
+  _ = fill_without_allocating(edit builder, boards, 1, first_board: 1)
+}
+
+test "a block with a payload in it never grows, whatever happens to the limits" {
+  boards = detector(48)
+  var builder = Builder.new(boards)
+  builder.open(1)
+  _ = builder.add(Fragment.encode(0, 1, :big, List.filled(boards[0].max_readings, pulse)))
+
+  // The builder's list of limits is all that's copied.
+  expect sim.bytes_allocated(() => builder.set_max_readings(1, 5000)) < 2 * 4 * boards.size
+  expect builder.add(Fragment.encode(1, 1, :big, List.filled(5000, pulse))) fails :no_room(1)
+  builder.set_max_readings(1, boards[1].max_readings)
+  _ = fill_without_allocating(edit builder, boards, 1, first_board: 1)
+}
+
+test "a limit that ends up lower doesn't make another board's fragment allocate" {
+  var builder = Builder.new(detector(48))
+  builder.open(1)
+  builder.set_max_readings(1, each(0, 1000))
+  builder.set_max_readings(1, 1)
+  bytes = Fragment.encode(0, 1, :big, [pulse])
+  expect sim.bytes_allocated(() => { _ = builder.add(bytes) }) == 0
 }
 
 test "a copy of a small record leaves its block's spare room behind" {

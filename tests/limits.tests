@@ -123,6 +123,35 @@ test "an event that has readings has no room for more than it reserved" {
   expect send(edit builder, 0, 1, count: 7) fails :duplicate(1)
 }
 
+test "a higher limit reaches an open event that has no readings, whichever board is first" {
+  var builder = builder_with([1])
+  builder.set_max_readings(0, 7)
+  for board in each([u16(0), 1], [u16(1), 0]) {
+    expect send(edit builder, board, 1, count: if board == 0 { 7 } else { 4 }).event == 1
+  }
+
+  record = try builder.finish(1)
+  expect record.bytes.size == 208 and has_pulses(record, 0, 7) and has_pulses(record, 1, 4)
+}
+
+test "a dark board doesn't stop an event from growing, and keeps its stamp" {
+  var builder = builder_with([1])
+  _ = send(edit builder, 0, 1, count: 0)
+  builder.set_max_readings(1, 1000)
+  expect send(edit builder, 1, 1, count: 1000).is_complete
+  record = try builder.finish(1)
+  expect has_pulses(record, 1, 1000) and record.view().stamp(0) == 1010
+}
+
+test "setting a limit reserves nothing, so the highest can be set with events open" {
+  var builder = builder_with([1, 2])
+  _ = send(edit builder, 0, 1, count: 4)
+  builder.set_max_readings(1, u32.max_value())
+  expect send(edit builder, 1, 1, count: 4).is_complete
+  builder.set_max_readings(1, 3)
+  expect send(edit builder, 1, 2, count: 3).event == 2
+}
+
 test "an event keeps its room while a limit is lowered and restored" {
   var builder = builder_with([1])
   builder.set_max_readings(0, 0)
