@@ -4,6 +4,7 @@ part stamped, proofs/counters
 
 must not panic
 
+import hint
 import ./clock { BoardClock, is_rising }
 import ./fragment { Fragment }
 import ./readings { ByteOrder }
@@ -99,8 +100,8 @@ pub unique type Builder {
   open_times: List<u64> = [],
   last_opened: u64? = none,
   last_time: u64? = none,
-  // The last event that was opened before a limit rose. Later ones have room for today's limits.
-  newest_at_raise: u64? = none,
+  // Events after this one were opened since any limit rose, and so have room for the current ones.
+  newest_at_raise: u64 = 0,
   // The open events, by what the narrowest counter shows for them. Every counter has those bits, so
   // every event that a fragment could mean is in one bucket, and is usually alone there.
   buckets: Map<u64, List<Draft>> = Map(),
@@ -183,7 +184,7 @@ pub unique type Builder {
 
   claim every _, bucket in @buckets {
     every draft in bucket {
-      (@newest_at_raise is some(newest) and draft.event <= newest)
+      draft.event <= @newest_at_raise
         or every number, board in @boards { board.max_readings <= draft.limits.value[number] }
     }
   }
@@ -366,7 +367,8 @@ pub inline fn Builder.place(edit self, fragment: Fragment) -> Placed fails Rejec
   edit draft = bucket[at]
   if not draft.is_missing(fragment.board) { fail :duplicate(draft.event) }
 
-  if @newest_at_raise is some(newest) and draft.event <= newest {
+  if draft.event <= @newest_at_raise {
+    hint.cold_path()
     ensure_room(edit draft, fragment.board, fragment.readings.count(), @limits.value)
   }
 
@@ -599,7 +601,7 @@ pub fn Builder.max_readings(self, board: u16) -> u32? { @boards.get(board)?.max_
 // An event that already has readings can't grow, so it may have `:no_room` for a higher limit.
 pub fn Builder.set_max_readings(edit self, board: u16, max_readings: u32) fails BadLimit {
   edit changed = @boards.get(board) else fail :unknown_board
-  if max_readings > changed.max_readings { @newest_at_raise = @last_opened }
+  if max_readings > changed.max_readings { @newest_at_raise = @last_opened else 0 }
   changed.max_readings = max_readings
   @limits.edit_value(limits => { limits[board] = max_readings })
   @block_size = largest_record(@limits.value, @has_clocks)
