@@ -14,7 +14,15 @@ data Sent {
   stamp: u64? = none,
 }
 
-data ModelEvent { number: u64, time: u64? = none, fragments: List<Sent> = [] }
+// An event's boards are noted as they were when it was opened, and when its first readings landed.
+data ModelEvent {
+  number: u64,
+  time: u64? = none,
+  fragments: List<Sent> = [],
+  at_open: List<Board>,
+  at_first_light: List<Board>? = none,
+}
+
 data Resync { board: u16, counter: u32, event: u64 }
 data Model { boards: List<Board>, events: List<ModelEvent> = [], resyncs: List<Resync> = [] }
 type Outcome = placed(Placed) | rejected(Rejection)
@@ -32,6 +40,20 @@ fn is_in_time(clock: BoardClock, stamp: u64, event: ModelEvent) -> Bool {
   time = event.time else panic("an event has a time if a board has a clock")
   error = i128(stamp) - (i128(time) + clock.delay)
   max(error, -error) <= clock.tolerance
+}
+
+fn ModelEvent.room_for(self, board: Size) -> Int {
+  later = @at_first_light else @at_open
+  Int(max(@at_open[board].max_readings, later[board].max_readings)).round_up(2)
+}
+
+// The size of the event's record if every board filled its room.
+fn ModelEvent.largest_size(self) -> Size {
+  boards = List.filled_by(@at_open.size, number => {
+    Board { ..@at_open[number], max_readings: u32(@room_for(number)) }
+  })
+
+  Builder.new(boards).block_size
 }
 
 fn Model.add(edit self, sent: Sent) -> Outcome {
@@ -64,6 +86,14 @@ fn Model.add(edit self, sent: Sent) -> Outcome {
     return :rejected(:duplicate(meant.number))
   }
 
+  if meant.at_first_light is not none and sent.readings.size > meant.room_for(sent.board) {
+    return :rejected(:no_room(meant.number))
+  }
+
+  if meant.at_first_light is none and not sent.readings.is_empty() {
+    meant.at_first_light = @boards
+  }
+
   meant.fragments.push(sent)
   :placed(Placed { event: meant.number, is_complete: meant.fragments.size == @boards.size })
 }
@@ -74,9 +104,25 @@ fn outcome_of(edit builder: Builder, sent: Sent) -> Outcome {
   :placed(builder.add(sent.bytes()) catch reason { return :rejected(reason) })
 }
 
+fn change_any_limit(edit rng: Rng, edit builder: Builder, edit model: Model) {
+  (board, limit) = (u16(rng.below(model.boards.size + 1)), u32(rng.below(9)))
+  if board < model.boards.size {
+    builder.set_max_readings(board, limit)
+    model.boards[board].max_readings = limit
+  } else {
+    expect builder.set_max_readings(board, limit) fails :unknown_board
+  }
+
+  expect builder.block_size == Builder.new(model.boards).block_size
+  for number, each_board in model.boards {
+    expect builder.max_readings(u16(number)) == each_board.max_readings
+  }
+}
+
 fn expect_same(record: Record, event: ModelEvent, board_count: Size) {
   (parsed, rest) = RecordView.parse(record.bytes)
   expect rest.is_empty() and record.bytes.size % 16 == 0
+  expect record.bytes.size <= event.largest_size()
   for view in [record.view(), parsed] {
     expect view.event() == event.number and view.board_count == board_count
     expect view.time() == event.time
@@ -159,7 +205,18 @@ test "the builder agrees with the model for dozens of boards" (seed: u64) {
   }
 }
 
-fn compare_with_model(edit rng: Rng, board_count: Size, counter_widths: [Int]) {
+test "the builder agrees with the model while limits change" (seed: u64) {
+  var rng = random.new(seed)
+  board_count = 1 + rng.below(8)
+  compare_with_model(edit rng, board_count, widths[3..], limits_change: true)
+}
+
+fn compare_with_model(
+  edit rng: Rng,
+  board_count: Size,
+  counter_widths: [Int],
+  limits_change: Bool = false,
+) {
   boards = List.filled_by(board_count, _ => Board {
     counter_bits: counter_widths[rng.below(counter_widths.size)],
     max_readings: u32(rng.below(6)),
@@ -167,20 +224,21 @@ fn compare_with_model(edit rng: Rng, board_count: Size, counter_widths: [Int]) {
 
   var builder = Builder.new(boards), model = Model { boards }, newest = u64(10)
   for _ in 0..200 {
+    if limits_change and rng.chance(0.3) { change_any_limit(edit rng, edit builder, edit model) }
     match rng.below(8) {
       0 => {
         newest += jumps[rng.below(jumps.size)]
         builder.open(newest)
-        model.events.push(ModelEvent { number: newest })
+        model.events.push(ModelEvent { number: newest, at_open: model.boards })
       }
       1 if not model.events.is_empty() => {
         event = model.events.remove(rng.below(model.events.size))
         record = builder.finish(event.number) else panic("the event is open")
         expect_same(record, event, boards.size)
-        expect record.bytes.size <= builder.block_size
+        expect limits_change or record.bytes.size <= builder.block_size
         if rng.chance(0.5) { builder.recycle(record) }
       }
-      2 if rng.chance(0.5) => for sent in flash(edit rng, boards, newest) {
+      2 if rng.chance(0.5) => for sent in flash(edit rng, model.boards, newest) {
         expect outcome_of(edit builder, sent) == model.add(sent)
       }
       else => {
@@ -227,6 +285,14 @@ fn Model.fragment_near(self, edit rng: Rng, board: u16, event: ModelEvent) -> Se
 }
 
 test "the builder agrees with the model when boards have clocks and are resynced" (seed: u64) {
+  compare_with_clocks(seed, limits_change: false)
+}
+
+test "the builder agrees with the model when limits change among resyncs" (seed: u64) {
+  compare_with_clocks(seed, limits_change: true)
+}
+
+fn compare_with_clocks(seed: u64, limits_change: Bool) {
   var rng = random.new(seed)
   boards =
     List.filled_by(1 + rng.below(if rng.chance(0.1) { 134 } else { 3 }), _ => any_board(edit rng))
@@ -235,19 +301,20 @@ test "the builder agrees with the model when boards have clocks and are resynced
   var time = if rng.chance(0.5) { u64(0) } else { u64.max_value() - 4000 }
   most_open = 1 + rng.below(20)
   for _ in 0..400 {
+    if limits_change and rng.chance(0.2) { change_any_limit(edit rng, edit builder, edit model) }
     if model.events.is_empty() or rng.chance(0.2) {
       newest += jumps[rng.below(jumps.size)]
       time += u64(1 + rng.below(10))
       builder.open(newest, time)
-      model.events.push(ModelEvent { number: newest, time })
+      model.events.push(ModelEvent { number: newest, time, at_open: model.boards })
     }
 
     (board, at) = (u16(rng.below(boards.size)), rng.below(model.events.size))
     if model.events.size > most_open {
       event = model.events.remove(at)
-      record = try builder.finish(event.number)
+      record = builder.finish(event.number) else panic("the event is open")
       expect_same(record, event, boards.size)
-      expect record.bytes.size <= builder.block_size
+      expect limits_change or record.bytes.size <= builder.block_size
       builder.recycle(record)
     } else if boards[board].clock is not none and rng.chance(0.3) {
       event = model.events[at].number
@@ -261,7 +328,7 @@ test "the builder agrees with the model when boards have clocks and are resynced
   }
 
   for event in model.events {
-    expect_same(try builder.finish(event.number), event, boards.size)
+    expect_same(builder.finish(event.number) else panic("the event is open"), event, boards.size)
   }
 }
 
@@ -298,5 +365,32 @@ test "no event gets another's light, however its fragments are shuffled and repe
         :dark => false
       }
     }
+  }
+}
+
+// This doesn't use the rule for room. Only one of two builders has board 0's limit changed, and
+// board 0 keeps within both, so nothing at all should tell them apart.
+test "one board's limit changes nothing for the others, even as theirs change" (seed: u64) {
+  var rng = random.new(seed)
+  boards = List.filled(3, Board { counter_bits: 8, max_readings: 4 })
+  var changed = Builder.new(boards), unchanged = Builder.new(boards)
+  for event in u64(1)..30 {
+    changed.open(event)
+    unchanged.open(event)
+    for _ in 0..8 {
+      (board, limit) = (u16(rng.below(3)), u32(rng.below(9)))
+      if rng.chance(0.5) {
+        changed.set_max_readings(board, if board == 0 { 2 + limit } else { limit })
+        if board != 0 { unchanged.set_max_readings(board, limit) }
+      } else {
+        readings = any_readings(edit rng, if board == 0 { 2 } else { 8 })
+        sent = Sent { board, counter: u32(event - u64(rng.below(2))), order: :big, readings }
+        expect outcome_of(edit changed, sent) == outcome_of(edit unchanged, sent)
+      }
+    }
+  }
+
+  for event in u64(1)..30 {
+    expect (try changed.finish(event)).bytes == (try unchanged.finish(event)).bytes
   }
 }
