@@ -39,6 +39,11 @@ pub fn resync_anything(edit builder: Builder, board: u16, counter: u32, event: u
   builder.resync(board, counter, event)
 }
 
+pub fn set_any_limit(edit builder: Builder, board: u16, max_readings: u32) {
+  _ = builder.max_readings(board)
+  builder.set_max_readings(board, max_readings)
+}
+
 pub fn load_anything(bytes: [u8]) { read_everything(RecordView.parse(bytes).0) }
 
 fn read_everything(view: RecordView) {

@@ -225,8 +225,10 @@ spec fn Builder.expected(self, board: u16, event: u64) -> Int {
 
 spec fn Builder.time_of(self, event: u64) -> u64? { (try @draft(event)).time }
 
-spec fn Builder.draft(self, event: u64) -> Draft? {
-  (try @buckets.get(@bucket_of(event))).first_where(draft => draft.event == event)
+spec fn Builder.draft(self, event: u64) -> Draft? { find_draft(@buckets, @bucket_bits, event) }
+
+spec fn find_draft(buckets: Map<u64, List<Draft>>, bits: CounterBits, event: u64) -> Draft? {
+  (try buckets.get(low_bits(event, bits))).first_where(draft => draft.event == event)
 }
 
 // A board's number is its position in the list.
@@ -294,6 +296,11 @@ pub fn Builder.open(edit self, event: u64, time: u64? = none) fails OutOfOrder |
   draft = Draft.new(event, @limits, @block_size, @spares.pop(), time, @has_clocks)
   proof fits_largest_record(draft)
   @buckets.get_or_insert(@bucket_of(event), []).push(draft)
+  prove find_draft(@buckets, @bucket_bits, event) is some(found) and found.time == time
+  prove every other in @open_events {
+    identical(find_draft(@buckets, @bucket_bits, other), (old self).draft(other))
+  }
+
   @open_events.push(event)
   if @has_clocks and time is some(ticks) { @open_times.push(ticks) }
   @last_opened = event
@@ -315,6 +322,7 @@ pub fn Builder.add(edit self, bytes: [u8]) -> Placed fails Rejection {
       and @has_gained_only(old self, result.event, fragment)
   }
 
+  claim if succeeds { @has_grown_only(old self, result.event) }
   claim if succeeds { result.is_complete == @has_every_board(result.event) }
   claim if fails reason and Fragment.parse(bytes) returns fragment {
     @is_first_fault(reason, fragment)
@@ -330,8 +338,14 @@ pub inline fn Builder.place(edit self, fragment: Fragment) -> Placed fails Rejec
   claim @open_events == old @open_events
   claim if succeeds { (old self).belongs_in(result.event, fragment) }
   claim if succeeds { @has_gained_only(old self, result.event, fragment) }
+  claim if succeeds { @has_grown_only(old self, result.event) }
   claim if succeeds { result.is_complete == @has_every_board(result.event) }
   claim if fails reason { (old self).is_first_fault(reason, fragment) }
+
+  // Whatever room its event has, a fragment can't get past the limit that the builder reports.
+  claim if succeeds {
+    @max_readings(fragment.board) is some(limit) and fragment.readings.count() <= limit
+  }
 
   // A good fragment is never turned away.
   claim every event in @open_events {
@@ -439,6 +453,19 @@ spec fn Builder.has_gained_only(self, before: Builder, event: u64, fragment: Fra
           or @sent(other, board) == before.sent(other, board)
       }
     }
+}
+
+// Whether every board's room is as it was, except that an event's first readings have raised it to
+// the board's limit.
+spec fn Builder.has_grown_only(self, before: Builder, event: u64) -> Bool {
+  is_first = @has_readings(event) and not before.has_readings(event)
+  every other in @open_events {
+    every number, board in @boards {
+      room = before.room(other, number)
+      @room(other, number)
+        == if other == event and is_first { max(room, board.max_readings) } else { room }
+    }
+  }
 }
 
 spec fn Builder.has_every_board(self, event: u64) -> Bool {
@@ -595,11 +622,45 @@ pub fn Builder.resync(edit self, board: u16, counter: u32, event: u64) fails Bad
 }
 
 // Returns a board's current limit on readings, or none if the detector has no such board.
-pub fn Builder.max_readings(self, board: u16) -> u32? { @boards.get(board)?.max_readings }
+pub fn Builder.max_readings(self, board: u16) -> u32? {
+  claim result == if board < @boards.size { limits_of(@boards)[board] } else { none }
+
+  @boards.get(board)?.max_readings
+}
 
 // Sets a board's limit for the fragments that come from now on. Those that have landed stay.
 // An event that already has readings can't grow, so it may have `:no_room` for a higher limit.
 pub fn Builder.set_max_readings(edit self, board: u16, max_readings: u32) fails BadLimit {
+  claim fails == (board >= @boards.size)
+  claim if fails or (old self).max_readings(board) == max_readings { identical(self, old self) }
+  claim if succeeds { @max_readings(board) == max_readings }
+  claim @boards.size == (old @boards).size and every number, before in old @boards {
+    @boards[number] == if number == board { Board { ..before, max_readings } } else { before }
+  }
+
+  claim @block_size == Builder.new(@boards).block_size
+
+  // Events, what has landed in them and resyncs all stay as they were.
+  claim identical(self, Builder {
+    ..old self,
+    boards: @boards,
+    limits: @limits,
+    block_size: @block_size,
+    newest_at_raise: @newest_at_raise,
+  })
+
+  // Another board's fragment would land where it would have, or be rejected for the same reason.
+  claim every fragment: Fragment {
+    if fragment.board != board {
+      (every event: u64 {
+        @belongs_in(event, fragment) == (old self).belongs_in(event, fragment)
+      })
+        and every reason: Rejection {
+          @is_first_fault(reason, fragment) == (old self).is_first_fault(reason, fragment)
+        }
+    }
+  }
+
   edit changed = @boards.get(board) else fail :unknown_board
   if max_readings > changed.max_readings { @newest_at_raise = @last_opened else 0 }
   changed.max_readings = max_readings

@@ -80,7 +80,7 @@ pub fn Draft.new(
   require 1 <= limits.value.size <= max_boards, time is not none or not with_stamps
 
   claim result.with_stamps == with_stamps and result.limits.value == limits.value
-  claim result.event == event and result.time == time
+  claim result.event == event and result.time == time and result.board_count() == limits.value.size
   claim every board in 0..result.board_count() { result.sent(board) is none }
 
   board_count = limits.value.size
