@@ -83,6 +83,11 @@ landed in event 4
 ```
 **Where one stamp fits two triggers and only one is open, a healthy board can look out of step.** If the fragment's own event is finished or not yet open, the rejection names the other one, and a resync would put the board's light in the wrong events. So only resync as above if your triggers are always more than twice the tolerance apart, or you've checked that no other trigger fits the stamp.
 
+## Changing a board's limit
+`builder.set_max_readings(board, limit)` works at any time. Open events stay open, resyncs stand, and fragments that have landed stay, even if they're over the new limit. A lower limit holds at once, for every event.
+
+**A higher limit only reaches the events in which no readings have landed yet,** and those that you open later. Any other event's block can't grow without copying its payloads a second time. There a board keeps the room that it had, and a fragment that's too large for that is rejected as `:no_room`. So for a laser calibration, raise the limit before you add any of the laser event's fragments.
+
 ## Calls
 | Call | What it does |
 |-|-|
@@ -91,6 +96,9 @@ landed in event 4
 | `builder.add(bytes)` | Places a fragment, and says which event it went to and whether that's now complete. Otherwise it fails with a [`Rejection`](src/rejection.stet). |
 | `builder.place(fragment)` | The same, if you read your boards' headers yourself. See `Readings.from_payload`. |
 | `builder.resync(board, counter, event)` | Says that a board with a clock shows this counter for an open event, and counts on from there for every later one. That overrides its resyncs from that event on, and earlier events expect what they did. It can fail with `BadResync`. |
+| `builder.set_max_readings(board, limit)` | Changes a board's limit on readings, to any u32. It fails with `BadLimit` if there's no such board. |
+| `builder.max_readings(board)` | Gives a board's current limit, or none if there's no such board. |
+| `builder.block_size` | Is how many bytes an event reserves under the current limits. An event from before a limit was lowered can have a larger record. |
 | `builder.open_events` | Lists the open events, oldest first. |
 | `builder.finish(event)` | Closes an event, complete or not, and returns its `Record`. |
 | `builder.recycle(record)` | Lets a later event use the record's memory. |
@@ -105,7 +113,7 @@ The formats are at the top of [src/fragment.stet](src/fragment.stet), [src/readi
 ## What's up to you
 - **Open an event before its fragments come, and keep it open while they still could.** Only open events are matched. If an unstamped fragment's own event isn't open, but one that's a whole number of counter laps away is, nothing tells them apart and it lands in that one. That event's own fragment is then rejected as a duplicate. This goes for a repeat too, so if your link can repeat a fragment a lap late, even a complete event has to stay open.
 - **Keep the open events within one lap of the shortest counter that has no clock.** Beyond that, its fragments are rejected as ambiguous, as is one whose stamp and counter both fit two events. Drop those, since adding one again after finishing one of its events would be a guess.
-- **Set `max_readings` to what a board can really send.** Each open event reserves `builder.block_size` bytes, which is room for every board's largest fragment. If the machine can't reserve that much, `open` runs out of memory.
+- **Set `max_readings` to what a board can really send.** Each open event reserves `builder.block_size` bytes, which is room for every board's largest fragment. If the machine can't reserve that much, `open` runs out of memory. Raising a limit reserves nothing by itself, but an open event grows when its first readings land, so then that `add` can run out too. Lowering one doesn't shrink open or recycled blocks.
 - **To keep many records in memory, keep copies.** A finished record still holds its whole block, however few bytes it has. `kept.push(copy record)` keeps just those bytes, and then you can recycle the original. A builder holds each recycled block until an event needs it.
 
 ## Damage that goes unnoticed
@@ -130,17 +138,22 @@ In a fragment, damage to a reading isn't noticed. Nor is damage that leaves its 
 ## What's proved
 Assembling, whether by `add` or by `place`:
 - A fragment parses exactly if it has a byte order mark and the length that its header gives. Its board, counter, stamp and payload are the bytes that the format says, in its own byte order. What `Fragment.encode` writes parses back to what it was given.
-- A fragment is accepted exactly if it parses, has a stamp just if its board has a clock, is within its board's limits, could mean just one open event, and is that board's first for it. It fills its board's empty place in that event, and changes no other.
+- A fragment is accepted exactly if it parses, has a stamp just if its board has a clock, is within its board's limits, could mean just one open event, is that board's first for it, and has room there. It fills its board's empty place in that event, and changes no other.
 - A stamped fragment could mean just the open events that its stamp fits, and for which its board should show its counter.
 - A rejected fragment changes nothing, and the reason that's given is its first fault, in the order that NOTES.md lists. `:out_of_step` names an event exactly if that's the only open one that the stamp fits.
 - `is_complete` is true exactly if every board has reported for that event.
 - An event starts with every board missing. Opening or finishing one doesn't disturb the others, and one that's finished is never open again. An event and its accepted fragments only leave a builder by `finish`.
 - `open` fails exactly if the number doesn't rise, a time is needed and missing, or the time doesn't rise. It gives the first of those reasons, with the last number or time, and changes nothing.
 - Until it's resynced, a board should show the low bits of each event's number. Only `resync` changes that, and the board then counts on from the given counter for that event and all later ones. A resync changes no accepted fragment, and nothing that's expected of another board or an earlier open event. One that's refused gives its first fault, and changes nothing.
-- An event's block is never larger than `block_size`.
 - A finished record gives back each lit board's payload, byte for byte, with its byte order. It gives exactly the time that the event was opened with and the stamps that landed. A board reads as silent exactly if no fragment of its was placed, and as dark exactly if its fragment was empty.
 
 These are about the event that a fragment's counter and stamp name among the open ones. That it's the fragment's true event is [up to you](#whats-up-to-you).
+
+Limits:
+- No fragment is accepted with more readings than `max_readings` gives for its board at that moment.
+- `set_max_readings` fails exactly if the board is unknown. That changes nothing, and nor does setting the limit that a board has.
+- Otherwise it changes just that board's limit, and `block_size` becomes what a new builder's would be. Open events, their fragments and resyncs are as they were. Any other board's fragment would land in the same event as just before the change, or be rejected for the same reason.
+- An event opens with room for each board's limit. Its first readings always have room, and raise each board's room to its limit at that moment. Nothing else changes its room, and its block is never larger than that room allows.
 
 Reading:
 - Every record, whether it was finished or parsed, keeps to the format, whose rules are in [src/format.stet](src/format.stet). Each payload's offset and the total size are multiples of 16, no two payloads overlap, and all padding is zeros.
@@ -149,10 +162,11 @@ Reading:
 - `time` and `stamp` give what the record's bytes say. A silent board never has a stamp, and nor does any board of an event without a time.
 - `readout` gives what the board's directory entry says. `get`, `list` and each step of `iter` decode a reading's fields as the format says, in the board's byte order.
 
-No fragment, time, resync or saved record can make the package panic, short of running out of memory.
+No fragment, time, resync, limit or saved record can make the package panic, short of running out of memory.
 
 ## What's only tested or checked
-- **That a payload is copied once.** The proofs show that `block_size` is enough room, but don't see memory. [tests/copying.tests](tests/copying.tests) checks that `open` reserves it, that `add` and `finish` then allocate nothing, and that a recycled block is used again. Nothing but the benchmark would notice a second copy within the block.
+- **That a payload is copied once.** The proofs show that an event's room is enough, and only grows while it has no payload, but don't see memory. [tests/copying.tests](tests/copying.tests) checks that `open` reserves it, that `add` and `finish` then allocate nothing, and that a recycled block is used again. After a limit is raised, it checks that an open event grows at its first readings, and never later. Nothing but the benchmark would notice a second copy within the block.
+- **That one board's limit changes no answer for the others over a whole run.** The proof is about each change by itself. [tests/model.tests](tests/model.tests) compares runs with and without a board's changes, in which that board's own fragments keep within both limits. If one of them lands in just one run, that can decide whether its event is complete, and whether it can still grow.
 - **That skipping event numbers doesn't slow `add`.** It's proved that an event is only stored together with those that some board can't tell from it. [test/skipping.stet](test/skipping.stet) times it.
 - **That stamped fragments stay quick with 65,536 events open.** [test/backlog.stet](test/backlog.stet) times it.
 - **That resyncs don't pile up in memory.** It's proved that just after a resync, the board keeps at most two for each open event, and one more. The bytes were only measured by hand, over 30 million resyncs.
@@ -160,7 +174,7 @@ No fragment, time, resync or saved record can make the package panic, short of r
 - **The table of unnoticed damage.** [tests/damage.tests](tests/damage.tests) tries every change to one byte of sample records with and without stamps, and other numbers of boards. The table isn't proved to be complete.
 - **Which `Damage` a record gets,** if it isn't just cut short. Most messages' wording isn't tested.
 
-The whole builder is also compared with [a plain model](tests/model.tests), with 1 to 134 boards, with and without clocks and resyncs.
+The whole builder is also compared with [a plain model](tests/model.tests), with 1 to 134 boards, with and without clocks, resyncs and changes of limit.
 
 The number of boards given to `Builder.new`, the board given to `readout` or `stamp` and the number of readings given to `Fragment.encode` are checked at run time, and panic if they're out of range.
 
@@ -175,6 +189,8 @@ The number of boards given to `Builder.new`, the board given to `readout` or `st
 Those recycle their records. With 25 MB blocks that are mostly empty, it's 25 times slower if you don't.
 
 Within one lap of the shortest counter, `add` doesn't search the other open events. `finish` takes time in proportion to how many newer ones are open, which is about 10 µs for 65,536.
+
+`set_max_readings` takes time in proportion to the number of boards, however many events are open: about 0.1 µs for 48 boards, and 20 µs for 65,536. If an event was open when a limit rose, the `add` of its first readings grows its block, which took about 1.3 µs with 48 boards and small limits.
 
 A stamped fragment's event is found by binary search. With 48 boards and 65,536 events open, `add` took about 160 ns, and 260 ns with every board resynced at every event. Three things are slower:
 - Each of the board's resyncs among the events that one stamp fits adds about 40 ns. That only tells if the tolerance spans hundreds of them.
