@@ -4,7 +4,6 @@ part stamped, proofs/counters
 
 must not panic
 
-import hint
 import ./clock { BoardClock, is_rising }
 import ./fragment { Fragment }
 import ./readings { ByteOrder }
@@ -381,26 +380,34 @@ pub inline fn Builder.place(edit self, fragment: Fragment) -> Placed fails Rejec
   edit draft = bucket[at]
   if not draft.is_missing(fragment.board) { fail :duplicate(draft.event) }
 
-  if draft.event <= @newest_at_raise {
-    hint.cold_path()
-    ensure_room(edit draft, fragment.board, fragment.readings.count(), @limits.value)
+  // `add` is slower if these two share one call of `land`.
+  placed = if draft.event <= @newest_at_raise {
+    land_after_raise(edit draft, fragment, @limits.value)
+  } else {
+    land(edit draft, fragment)
   }
 
-  draft.add(fragment.board, fragment.readings, fragment.stamp)
   proof fits_largest_record(draft)
+  placed
+}
+
+inline fn land(edit draft: Draft, fragment: Fragment) -> Placed {
+  draft.add(fragment.board, fragment.readings, fragment.stamp)
   Placed { event: draft.event, is_complete: draft.missing_count == 0 }
 }
 
 // An event's first readings are its last chance to grow for limits that have been raised. After
 // that, a board only has its own room, so that no answer depends on another board's limit.
-fn ensure_room(edit draft: Draft, board: u16, count: Size, limits: [u32]) fails Rejection {
-  require board < draft.board_count(), limits.size == draft.board_count()
-
+inline fn land_after_raise(edit draft: Draft, fragment: Fragment, limits: [u32]) -> Placed
+    fails Rejection {
+  count = fragment.readings.count()
   if draft.has_readings() {
-    if not draft.has_room(board, count) { fail :no_room(draft.event) }
+    if not draft.has_room(fragment.board, count) { fail :no_room(draft.event) }
   } else if count > 0 {
     draft.make_room(limits)
   }
+
+  land(edit draft, fragment)
 }
 
 // Whether a fragment suits its board, and has an empty place in an event. It's never a guess: that
