@@ -136,24 +136,28 @@ Several changes that agree can do more. For example, if the directory entries of
 In a fragment, damage to a reading isn't noticed. Nor is damage that leaves its stamp within the tolerance, or damage to its board, its counter or its stamp, if they then name another empty place that it fits. It lands there, and that place's own fragment is rejected as a duplicate.
 
 ## What's proved
+Two gaps apply throughout:
+- **The proofs match a fragment to an open event by its counter and stamp, and can't know that it's the true one.** An unstamped fragment can land [a lap away](#whats-up-to-you). A board that has missed a trigger can land one event early even with a clock, if its stamp fits both events.
+- **They assume that memory doesn't run out.** If it does, the program stops. After one board's limit is raised, that can happen while adding any board's fragment.
+
 Assembling, whether by `add` or by `place`:
 - A fragment parses exactly if it has a byte order mark and the length that its header gives. Its board, counter, stamp and payload are the bytes that the format says, in its own byte order. What `Fragment.encode` writes parses back to what it was given.
-- A fragment is accepted exactly if it parses, has a stamp just if its board has a clock, is within its board's limits, could mean just one open event, is that board's first for it, and has room there. It fills its board's empty place in that event, and changes no other.
-- A stamped fragment could mean just the open events that its stamp fits, and for which its board should show its counter.
+- A fragment is accepted exactly if it parses, suits its board, matches just one open event, is its board's first for that event, and has room there. It fills that one place, and changes no other fragment.
+- A fragment suits its board if it's within the board's limits, and has a stamp exactly if the board has a clock. It matches an event if it has the counter that's expected of its board for that event, and its stamp, if it has one, fits the event's time.
 - A rejected fragment changes nothing, and the reason that's given is its first fault, in the order that NOTES.md lists. `:out_of_step` names an event exactly if that's the only open one that the stamp fits.
 - `is_complete` is true exactly if every board has reported for that event.
 - An event starts with every board missing. Opening or finishing one doesn't disturb the others, and one that's finished is never open again. An event and its accepted fragments only leave a builder by `finish`.
 - `open` fails exactly if the number doesn't rise, a time is needed and missing, or the time doesn't rise. It gives the first of those reasons, with the last number or time, and changes nothing.
-- Until it's resynced, a board should show the low bits of each event's number. Only `resync` changes that, and the board then counts on from the given counter for that event and all later ones. A resync changes no accepted fragment, and nothing that's expected of another board or an earlier open event. One that's refused gives its first fault, and changes nothing.
+- The counter that's expected of a board is the low bits of the event's number, until you resync it. From that event on, it counts up from the counter that you gave.
+- A resync changes no accepted fragment, and nothing that's expected of another board or an earlier open event. One that's refused gives its first fault, and changes nothing.
 - A finished record gives back each lit board's payload, byte for byte, with its byte order. It gives exactly the time that the event was opened with and the stamps that landed. A board reads as silent exactly if no fragment of its was placed, and as dark exactly if its fragment was empty.
-
-These are about the event that a fragment's counter and stamp name among the open ones. That it's the fragment's true event is [up to you](#whats-up-to-you).
 
 Limits:
 - No fragment is accepted with more readings than `max_readings` gives for its board at that moment.
 - `set_max_readings` fails exactly if the board is unknown. That changes nothing, and nor does setting the limit that a board has.
-- Otherwise it changes just that board's limit, and `block_size` becomes what a new builder's would be. Open events, their fragments and resyncs are as they were. Any other board's fragment would land in the same event as just before the change, or be rejected for the same reason.
-- An event opens with room for each board's limit. Its first readings always have room, and raise each board's room to its limit at that moment. Nothing else changes its room, and its block is never larger than that room allows.
+- Otherwise it changes just that board's limit, and `block_size` becomes what a new builder's would be. Open events, their fragments and resyncs are as they were. Just after the change, any other board's fragment gets the answer that it would have got just before.
+- A board's room in an event is its limit when the event was opened, or when the event's first readings landed if that's higher, rounded up to an even number. Those first readings are never rejected as `:no_room`.
+- A record never has more bytes than its boards' room allows. The memory that it holds can be larger, if its block was recycled.
 
 Reading:
 - Every record, whether it was finished or parsed, keeps to the format, whose rules are in [src/format.stet](src/format.stet). Each payload's offset and the total size are multiples of 16, no two payloads overlap, and all padding is zeros.
@@ -162,12 +166,12 @@ Reading:
 - `time` and `stamp` give what the record's bytes say. A silent board never has a stamp, and nor does any board of an event without a time.
 - `readout` gives what the board's directory entry says. `get`, `list` and each step of `iter` decode a reading's fields as the format says, in the board's byte order.
 
-No fragment, time, resync, limit or saved record can make the package panic, short of running out of memory.
+No fragment, time, resync, limit or saved record can make the package panic.
 
 ## What's only tested or checked
 - **That a payload is copied once.** The proofs show that an event's room is enough, and only grows while it has no payload, but don't see memory. [tests/copying.tests](tests/copying.tests) checks that `open` reserves it, that `add` and `finish` then allocate nothing, and that a recycled block is used again. After a limit is raised, it checks that an open event grows at its first readings, and never later. Nothing but the benchmark would notice a second copy within the block.
-- **That one board's limit changes no answer for the others over a whole run.** The proof is about each change by itself. [tests/model.tests](tests/model.tests) compares runs with and without a board's changes, in which that board's own fragments keep within both limits. If one of them lands in just one run, that can decide whether its event is complete, and whether it can still grow.
-- **That skipping event numbers doesn't slow `add`.** It's proved that an event is only stored together with those that some board can't tell from it. [test/skipping.stet](test/skipping.stet) times it.
+- **That one board's limit changes no later answer for the others.** The proof covers only the moment of the change. [tests/model.tests](tests/model.tests) compares whole runs in which that board's fragments keep within both its old and new limits. If they don't, the rule can fail: whether one of them lands can decide whether its event is complete, and whether another board's fragment is rejected there as `:no_room`.
+- **That skipping event numbers doesn't slow `add`.** It's proved that events are only stored together if the shortest counter shows the same for them, and [test/skipping.stet](test/skipping.stet) times 32-bit counters. That shortest counter may be on a board with a clock. If the open events span many of its laps, adding is slow for the boards without clocks (see [REVIEWS.md](REVIEWS.md)).
 - **That stamped fragments stay quick with 65,536 events open.** [test/backlog.stet](test/backlog.stet) times it.
 - **That resyncs don't pile up in memory.** It's proved that just after a resync, the board keeps at most two for each open event, and one more. The bytes were only measured by hand, over 30 million resyncs.
 - **That an event without a time has the bytes that it always had.** [tests/clocks.tests](tests/clocks.tests) writes and reads a record from before there were times.
