@@ -36,3 +36,41 @@ README.md or NOTES.md names each of these, but each can hurt. Unless it says oth
 4. **A clock doesn't catch a missed trigger if the stamp fits both events.** Give a board a clock (delay 10, tolerance 5), and open 1 at 1000 and 2 at 1004. It misses trigger 1, and sends counter 1 with stamp 1014 for event 2. That lands in event 1 with no warning. README.md left this to "up to you", and now names it.
 
 The owner has already settled three others, which behave as README.md says: an unstamped fragment a lap late lands in the wrong event, a healthy board can look out of step, and a record with a changed state byte reads in the wrong byte order.
+
+## 2027-01-08, a second review, of a722bbf
+One more bug, in time and memory. The code hasn't changed since the review above, so its two bugs stand. No fragment landed in the wrong event.
+
+**Tried,** from a separate program that imports the package:
+- Recycled blocks across changes of limit, with blocks of 25 KB to 100 MB and limits that toggle or creep up. Keeping copies of records, and 20 million events with a resync and a new limit at each, behind one that stays open.
+- 1,000 runs built from a known answer, with a task for each board sharing one builder, and README.md's recovery on shuffled and repeated fragments. Boards missed triggers, counted twice and reset, the blocks came used from another detector, and several threads read the records.
+- A payload of over 4 GB, parsing 65,536 boards with many tied offsets, and finishing 65,536 events from either end.
+- Files of several records, cut short, appended to and damaged, and the gaps below.
+
+### Bugs
+**1. Once a backlog has been recycled, raising a limit makes `open` take gigabytes, even if no event was open at the raise.**
+- Input: 48 boards with 32-bit counters, no clocks and at most 65,536 readings, as in the benchmark's "generous limits". Open events 1 to 1,000. For each in turn, add 4 readings from every board, finish it and recycle its record. With no event open, set board 0's limit to 131,072. Then do the same for events 1,001 to 2,000.
+- Right: about what it takes without recycling, which is 0.02 s and 8 MB of resident memory. The records are the same, and hold 3 MB of readings in all. README.md offers recycling as the quick way, and only warns of growth for an event that's open when a limit rises.
+- Seen: the second 1,000 calls of `open` take 6 s, and the program holds 9.2 GB. At that rate, a backlog of 3,000 would exhaust a 24 GB machine, which I didn't run.
+
+| Backlog | Limits | Board 0's new limit | Recycled | The second opens take | Peak memory |
+|-:|-:|-:|-|-:|-:|
+| 1,000 | 65,536 | the same | yes | 0.001 s | 12 MB |
+| 1,000 | 65,536 | 131,072 | no | 0.006 s | 8 MB |
+| 1,000 | 65,536 | 131,072 | yes | 6.1 s | 9.2 GB |
+| 1,000 | 65,536 | 65,538 | yes | 6.0 s | 9.2 GB |
+| 500 | 65,536 | 131,072 | yes | 2.0 s | 3.0 GB |
+| 256 | 65,536 | 131,072 | yes | 0.005 s | 4 MB |
+| 16,384 | 1,024 | 8,192 | no | 0.04 s | 108 MB |
+| 16,384 | 1,024 | 8,192 | yes | 1.9 s | 3.3 GB |
+
+This is like bug 2 above, but there the cost is in `add`, for events that were already open. Raising the limit before opening them avoids that bug, and meets this one if there was an earlier backlog.
+
+### For the owner to decide
+README.md, NOTES.md or a claim allows each of these, but each can hurt. The first two use records of two boards that each sent 4 little-endian readings, which have 144 bytes.
+1. **A record that's cut short is accepted if another is saved after it,** as when a writer crashes, restarts and appends. Save the first 112 bytes of event 1's record, and then the records of 2 and 3. Event 1 parses, and board 1's readings are event 2's header, beginning with channel 22,085 and charge 12,626. Only the next `parse` fails, as `:not_a_record`. With 48 boards of 32 readings, 12,288 of the 13,103 possible cuts gave wrong readings like this. Having no checksum is settled, but README.md says that a record "cut short anywhere is refused as `:truncated`", and that only holds at the end of the bytes.
+2. **A damaged size looks like a file that's still being written.** Save three records, and flip the lowest bit of byte 18. The first is refused as `:truncated`, though its directory shows that it's all there. A reader that waits for more, or drops a torn end, misses all three.
+3. **One wrong trigger time stops the builder from opening events.** With a board that has a clock, open 1 at 1000, and 2 at 2000 + 2^40, which is one flipped bit. Finish 2. Opening 3 at 3000 is still refused, and its fragment is `:mistimed`. Until the clock passes the wrong time, the only way on is a new builder, which loses the resyncs.
+
+### Small differences from README.md
+- With a 1-bit counter, two boards with clocks and 65,536 events open, finishing them all took 7.4 s, against 1.1 s with 32 bits. README.md says four times slower.
+- Changing a record's "EVR1" to "EVT2", which takes two bytes, gives it a time of 0. The table of unnoticed damage doesn't list that field.
