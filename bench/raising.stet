@@ -1,0 +1,81 @@
+// Performs one run in which a limit is raised, or the baseline that it should cost about as much
+// as, and prints its CPU time in ms and its peak resident memory in KB. test/raising.sh compares
+// them. This can't start the runs itself, since a program that starts others has another allocator.
+
+import eventrecords { Board, Builder, Fragment, Reading, Record }
+import unix { Process }
+
+const board_count: u16 = 48
+const pulses = [Reading { channel: 1, charge: 2, time: 3 }; 4]
+
+fn builder_with(max_readings: u32) -> Builder {
+  Builder.new(List.filled(board_count, Board { counter_bits: 32, max_readings }))
+}
+
+fn fill_and_finish(edit builder: Builder, event: u64) -> Record {
+  for board in 0..board_count {
+    placed = builder.add(Fragment.encode(board, u32(event), :big, pulses))
+    if placed.event != event { panic("the fragment landed in another event") }
+  }
+
+  record = builder.finish(event) else panic("the event is open")
+  if record.bytes.size != 2352 { panic("the record has the wrong size") }
+  record
+}
+
+// When board 0's limit rises. With `between_backlogs`, one backlog has been worked through by then.
+type Raise = before_opening | after_opening | between_backlogs
+
+data Case { limits: u32, backlog: u64, raised_to: u32, raise: Raise, recycles: Bool = true }
+
+const deep = Case { limits: 1024, backlog: 16_384, raised_to: 8192, raise: :after_opening }
+const roomy = Case { limits: 65_536, backlog: 1000, raised_to: 131_072, raise: :after_opening }
+
+const cases: List<Case> = [
+  deep,
+  Case { ..deep, raised_to: 1026 },
+  Case { ..roomy, recycles: false },
+  Case { ..roomy, raise: :between_backlogs },
+  Case { ..deep, raise: :between_backlogs },
+]
+
+// Returns a case that makes the same records, and has no block that's too small.
+fn Case.baseline(self) -> Case {
+  if @raise is :between_backlogs { return Case { ..self, recycles: false } }
+  Case { ..self, raise: :before_opening }
+}
+
+fn Case.perform(self) {
+  var builder = builder_with(@limits), first = u64(1)
+  if @raise is :between_backlogs {
+    for event in 1..=@backlog { builder.open(event) }
+    @work_through(edit builder)
+    first += @backlog
+  }
+
+  if @raise is not :after_opening { builder.set_max_readings(0, @raised_to) }
+  for event in first..first + @backlog { builder.open(event) }
+  if @raise is :after_opening { builder.set_max_readings(0, @raised_to) }
+  @work_through(edit builder)
+}
+
+fn Case.work_through(self, edit builder: Builder) {
+  for event in copy builder.open_events {
+    record = fill_and_finish(edit builder, event)
+    if @recycles { builder.recycle(record) }
+  }
+}
+
+fn main() {
+  [kind, argument, version] = Env.args() else panic("give a kind of run, a number and a version")
+  number = argument.to_int() else panic("the second argument is a number")
+  is_baseline = version == "baseline"
+  if kind == "case" {
+    (if is_baseline { cases[number].baseline() } else { cases[number] }).perform()
+  } else {
+    panic("there's no such kind of run")
+  }
+
+  :ok(user, system, peak) = Process.resource_usage() else panic("a program knows its own cost")
+  Console.print("{(user + system) / 1000} {peak / 1000}")
+}

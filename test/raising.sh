@@ -1,0 +1,25 @@
+#!/bin/sh
+# Checks that raising a limit costs little memory or time, whatever is open or recycled. Each run is
+# a process of its own, since a process's peak memory never comes down.
+set -eu
+
+folder=$(mktemp -d)
+trap 'rm -r "$folder"' EXIT
+stet build bench/raising.stet -o "$folder/raising"
+status=0
+
+# A run may take three times its baseline's memory, and ten times its time. The shortest take a few
+# ms, so they get 100 more for a busy machine.
+compare() {
+  raised=$("$folder/raising" "$1" "$2" raised)
+  baseline=$("$folder/raising" "$1" "$2" baseline)
+  set -- "$1 $2" $raised $baseline
+  echo "$1: $2 ms and $3 KB, against $4 ms and $5 KB"
+  if [ "$2" -gt $((10 * $4 + 100)) ] || [ "$3" -gt $((3 * $5)) ]; then
+    echo "  That's too much."
+    status=1
+  fi
+}
+
+for number in 0 1 2 3 4; do compare case $number; done
+exit $status
