@@ -3,6 +3,7 @@
 // them. This can't start the runs itself, since a program that starts others has another allocator.
 
 import eventrecords { Board, Builder, Fragment, Reading, Record }
+import random
 import unix { Process }
 
 const board_count: u16 = 48
@@ -66,12 +67,55 @@ fn Case.work_through(self, edit builder: Builder) {
   }
 }
 
+// Opens, finishes and changes a limit in a drawn order, and recycles records, copies of them and
+// another builder's. The baseline takes the same steps, but all of its blocks have the highest
+// limit.
+fn perform_drawn(seed: u64, is_baseline: Bool) {
+  var rng = random.new(seed)
+  usual = u32(rng.between(1024, 4096))
+  highest = usual + u32(2 << rng.below(18))
+  var builder = builder_with(usual), other = builder_with(usual), next = u64(1)
+  builder.set_max_readings(0, if is_baseline { highest } else { usual })
+  other.set_max_readings(0, if is_baseline { highest } else { 4 })
+
+  for _ in 0..40 {
+    room = 2000 - builder.open_events.size
+    match rng.below(7) {
+      0 | 1 => for _ in 0..rng.between(room / 2, room) {
+        builder.open(next)
+        next += 1
+      }
+      2 | 3 => {
+        (recycles, copies) = (rng.chance(0.75), rng.chance(0.3) and not is_baseline)
+        for event in rng.sample(builder.open_events, rng.between(1000, 2000)) {
+          record = fill_and_finish(edit builder, event)
+          if recycles {
+            builder.recycle(if copies { copy record } else { record })
+          }
+        }
+      }
+      4 => {
+        events = List.filled_by(500, index => next + u64(index))
+        for event in events { other.open(event) }
+        for event in events { builder.recycle(fill_and_finish(edit other, event)) }
+        next += 500
+      }
+      else => {
+        limit = [4, usual, highest, highest][rng.below(4)]
+        if not is_baseline { builder.set_max_readings(0, limit) }
+      }
+    }
+  }
+}
+
 fn main() {
   [kind, argument, version] = Env.args() else panic("give a kind of run, a number and a version")
   number = argument.to_int() else panic("the second argument is a number")
   is_baseline = version == "baseline"
   if kind == "case" {
     (if is_baseline { cases[number].baseline() } else { cases[number] }).perform()
+  } else if kind == "seed" {
+    perform_drawn(u64(number), is_baseline)
   } else {
     panic("there's no such kind of run")
   }

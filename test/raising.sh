@@ -22,4 +22,5 @@ compare() {
 }
 
 for number in 0 1 2 3 4; do compare case $number; done
+for number in $(seq 20); do compare seed $number; done
 exit $status
