@@ -1,8 +1,5 @@
 # Notes
 
-## Open questions
-- **Should a raised limit reach an event that already has readings, at the price of copying them again?** The ticket says that a higher limit lets larger fragments in. But such an event's block can't grow without moving its payloads, which rule 5 forbids, and using room that other boards left would make the answer depend on their limits, which rule 13 forbids. So a fragment that's too large for its board's room in that event is rejected as `:no_room`.
-
 ## Rules that must always hold
 1. Every fragment lands in exactly one event, or is rejected with a reason and changes nothing.
 2. A fragment that could mean two open events is never guessed into either.
@@ -17,13 +14,14 @@
 11. I read back exactly the time and stamps that were given, and every rule for records holds for these too.
 12. No fragment is accepted with more readings than its board's limit at that moment.
 13. Changing one board's limit changes no answer for another board's fragments, and a refused change changes nothing.
+14. Raising a limit never makes unused room take up resident memory, whatever is open or recycled.
 
 ## Other rules
 - A board's first accepted fragment for an event stands, with its stamp, and a later one is rejected as a duplicate, even if it differs.
 - A fragment is ambiguous even if the board has already reported for one of the two events, or that event is complete, since the fragment could be a repeat.
 - A board whose only fragment was rejected reads as silent.
 - If a fragment has several faults, its reason is the first of: its format, its board, a stamp that's missing or unexpected, its counter's width, its number of readings, its event, being a duplicate, and its room in that event.
-- A board's room in an event is the higher of its limits when the event was opened and when the event's first readings landed, rounded up to an even number.
+- A board's room in an event is the higher of its limits when the event was opened and when the event's first readings landed, rounded up to an even number. A fragment that's too large for it is rejected as `:no_room`, since rule 5 outranks a raised limit.
 - Rule 13 is about the change itself. Whether the changed board's fragments then land still counts toward an event's being complete, and toward its having readings.
 - An event's time has to be higher than the last time that was given, even if that event is finished, or events without a time were opened since.
 - If both an event's number and its time are wrong, `open` refuses the number. A refused `open` uses up neither.

@@ -382,7 +382,7 @@ pub inline fn Builder.place(edit self, fragment: Fragment) -> Placed fails Rejec
 
   // `add` is slower if these two share one call of `land`.
   placed = if draft.event <= @newest_at_raise {
-    land_after_raise(edit draft, fragment, @limits.value)
+    land_after_raise(edit draft, fragment, @limits.value, edit @spares)
   } else {
     land(edit draft, fragment)
   }
@@ -398,13 +398,17 @@ inline fn land(edit draft: Draft, fragment: Fragment) -> Placed {
 
 // An event's first readings are its last chance to grow for limits that have been raised. After
 // that, a board only has its own room, so that no answer depends on another board's limit.
-inline fn land_after_raise(edit draft: Draft, fragment: Fragment, limits: [u32]) -> Placed
-    fails Rejection {
+inline fn land_after_raise(
+  edit draft: Draft,
+  fragment: Fragment,
+  limits: [u32],
+  edit spares: List<Record>,
+) -> Placed fails Rejection {
   count = fragment.readings.count()
   if draft.has_readings() {
     if not draft.has_room(fragment.board, count) { fail :no_room(draft.event) }
   } else if count > 0 {
-    draft.make_room(limits)
+    draft.make_room(limits, edit spares)
   }
 
   land(edit draft, fragment)

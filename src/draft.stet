@@ -10,6 +10,7 @@ pub type Draft {
   // The limits that the block has room for, by board. Most drafts share their builder's list.
   pub readonly limits: Frozen<List<u32>>,
   block: List<u8>,
+  reserved: Size,  // How many bytes the block has room for
   entries: List<Entry>,
   pub readonly missing_count: Size,
 } where 1 <= entries.size <= max_boards and limits.value.size == entries.size
@@ -67,8 +68,23 @@ pub fn largest_record(max_readings: [u32], with_stamps: Bool = false) -> Size {
   size
 }
 
-// The capacity is reserved before any payload, since a block that grew would copy them again. If
-// there's a spare record, its memory is used.
+// Returns an empty block with at least this capacity, and how many bytes it has room for. That's a
+// spare record's if it's large enough. One that's too small is freed and never grown, since growing
+// a list copies its unused room too, which makes all of that resident.
+fn empty_block(capacity: Size, take spare: Record?) -> (List<u8>, Size) {
+  claim result.0.is_empty() and result.1 >= capacity
+
+  var (block, reserved) = match take spare {
+    some(record) if record.reserved >= capacity => (record.bytes, record.reserved)
+    else => (List<u8>(), capacity)
+  }
+
+  block.clear()
+  block.reserve_exact(reserved)  // A spare needs this if it's a copy, which has only its bytes.
+  (block, reserved)
+}
+
+// The capacity is reserved before any payload, since a block that grew would copy them again.
 pub fn Draft.new(
   event: u64,
   take limits: Frozen<List<u32>>,
@@ -84,13 +100,7 @@ pub fn Draft.new(
   claim every board in 0..result.board_count() { result.sent(board) is none }
 
   board_count = limits.value.size
-  var block = match take spare {
-    some(record) => record.bytes
-    none => List<u8>()
-  }
-
-  block.clear()
-  block.reserve_exact(capacity)
+  var (block, reserved) = empty_block(capacity, spare)
   block.grow_to(payloads_start(board_count, with_stamps), 0)
   Draft {
     event,
@@ -98,6 +108,7 @@ pub fn Draft.new(
     with_stamps,
     limits,
     block,
+    reserved,
     entries: List.filled(board_count, silent_entry),
     missing_count: board_count,
   }
@@ -120,11 +131,11 @@ pub fn Draft.has_readings(self) -> Bool {
 
 // Reserves room for any of these limits that's higher than the draft's. That may move the block, so
 // it can't be done once there's a payload to copy.
-pub fn Draft.make_room(edit self, limits: [u32]) {
+pub fn Draft.make_room(edit self, limits: [u32], edit spares: List<Record>) {
   require limits.size == @board_count()
   proved require not @has_readings()
 
-  claim identical(self, Draft { ..old self, limits: @limits })
+  claim identical(self, Draft { ..old self, limits: @limits, reserved: @reserved })
   claim every board, limit in limits {
     @limits.value[board] == max(limit, (old @limits).value[board])
   }
@@ -132,7 +143,13 @@ pub fn Draft.make_room(edit self, limits: [u32]) {
   if not is_any_higher(limits, @limits.value) { return }
   @limits =
     Frozen.of(List.filled_by(limits.size, board => max(limits[board], @limits.value[board])))
-  @block.reserve_exact(largest_record(@limits.value, @with_stamps) - @block.size)
+  capacity = largest_record(@limits.value, @with_stamps)
+  if capacity <= @reserved { return }
+
+  var (larger, reserved) = empty_block(capacity, spares.pop())
+  larger.extend(@block)
+  @block = larger
+  @reserved = reserved
 }
 
 fn is_any_higher(limits: [u32], others: [u32]) -> Bool {
@@ -184,7 +201,7 @@ pub fn Draft.finish(take self) -> Record {
   claim every board in 0..@board_count() { result.shows(board, @sent(board)) }
 
   board_count = @board_count()
-  Draft { event, time, with_stamps, block, entries, .. } = take self
+  Draft { event, time, with_stamps, block, reserved, entries, .. } = take self
   spec unfinished = block
   var bytes = block
   magic = if with_stamps {
@@ -216,7 +233,7 @@ pub fn Draft.finish(take self) -> Record {
   prove directory_of(bytes, board_count) == entries
   prove has_bitmap(bytes, entries)
   prove has_payload_padding(bytes, entries)
-  Record { bytes, board_count }
+  Record { bytes, board_count, reserved }
 }
 
 // Whether a record shows just what a board sent, at an aligned offset, or else shows it as missing.

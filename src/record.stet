@@ -38,7 +38,11 @@ pub const max_boards = 1 << 16
 pub type BoardCount = Int where 1 <= it <= max_boards
 
 // A finished record, whose bytes are ready to be saved or sent.
-pub type Record { pub readonly bytes: List<u8>, board_count: BoardCount }
+pub type Record {
+  pub readonly bytes: List<u8>,
+  board_count: BoardCount,
+  reserved: Size,  // How many bytes its block has room for, which a list doesn't tell
+}
   claim is_record(@bytes, @board_count)
 
 // Reads a record where it lies.

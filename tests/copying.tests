@@ -61,6 +61,27 @@ test "a recycled block is used again" {
   _ = fill_without_allocating(edit builder, boards, 2)
 }
 
+test "a recycled block is still used again after a limit is lowered and restored" {
+  boards = detector(48)
+  var builder = Builder.new(boards)
+  for event, limit in [300, 0, 300] {
+    builder.set_max_readings(0, u32(limit))
+    allocated = sim.bytes_allocated(() => builder.open(u64(event)))
+    expect event == 0 or allocated < 2 * 16 * boards.size
+    builder.recycle(try builder.finish(u64(event)))
+  }
+}
+
+test "a recycled copy gets its room back before any payload is in it" {
+  boards = detector(48)
+  var builder = Builder.new(boards)
+  builder.open(1)
+  record = try builder.finish(1)
+  builder.recycle(copy record)
+  builder.open(2)
+  _ = fill_without_allocating(edit builder, boards, 2)
+}
+
 test "a block from a smaller detector grows before any payload is in it" {
   boards = detector(48)
   var builder = Builder.new(boards), smaller = Builder.new(detector(1))
@@ -78,6 +99,20 @@ test "an event that's open when limits rise grows before any payload is in it" {
 
   first = Fragment.encode(0, 1, :big, List.filled(boards[0].max_readings, pulse))
   expect sim.bytes_allocated(() => { _ = builder.add(first) }) >= builder.block_size - reserved
+  _ = fill_without_allocating(edit builder, boards, 1, first_board: 1)
+}
+
+test "an event that has to grow takes a recycled block that's large enough" {
+  var builder = Builder.new(List.filled(48, Board { counter_bits: 8, max_readings: 2 }))
+  builder.open(1)
+  boards = detector(48)
+  for number, board in boards { builder.set_max_readings(u16(number), board.max_readings) }
+  builder.open(2)
+  builder.recycle(try builder.finish(2))
+
+  // Only the event's list of limits is new.
+  first = Fragment.encode(0, 1, :big, List.filled(boards[0].max_readings, pulse))
+  expect sim.bytes_allocated(() => { _ = builder.add(first) }) < 2 * 4 * boards.size
   _ = fill_without_allocating(edit builder, boards, 1, first_board: 1)
 }
 
