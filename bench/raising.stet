@@ -108,6 +108,25 @@ fn perform_drawn(seed: u64, is_baseline: Bool) {
   }
 }
 
+// A backlog stays open, while board 0's limit rises by a step after every period of events. The
+// baseline has the last limit throughout.
+data Creep { limits: u32, backlog: u64, step: u32, period: u64, recycles: Bool }
+
+fn Creep.perform(self, is_baseline: Bool) {
+  var builder = builder_with(@limits)
+  last = 20 * @backlog
+  if is_baseline { builder.set_max_readings(0, @limit_at(last)) }
+  for event in 1..=last {
+    if not is_baseline { builder.set_max_readings(0, @limit_at(event)) }
+    builder.open(event)
+    if event <= @backlog { continue }
+    record = fill_and_finish(edit builder, event - @backlog)
+    if @recycles { builder.recycle(record) }
+  }
+}
+
+fn Creep.limit_at(self, event: u64) -> u32 { @limits + @step * u32(event / @period) }
+
 fn main() {
   [kind, argument, version] = Env.args() else panic("give a kind of run, a number and a version")
   number = argument.to_int() else panic("the second argument is a number")
@@ -116,6 +135,8 @@ fn main() {
     (if is_baseline { cases[number].baseline() } else { cases[number] }).perform()
   } else if kind == "seed" {
     perform_drawn(u64(number), is_baseline)
+  } else if kind == "creep" {
+    Creep { limits: 1024, backlog: 4096, step: 2, period: 100, recycles: true }.perform(is_baseline)
   } else {
     panic("there's no such kind of run")
   }

@@ -23,4 +23,5 @@ compare() {
 
 for number in 0 1 2 3 4; do compare case $number; done
 for number in $(seq 20); do compare seed $number; done
+compare creep 0
 exit $status
