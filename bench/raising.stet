@@ -112,6 +112,22 @@ fn perform_drawn(seed: u64, is_baseline: Bool) {
 // baseline has the last limit throughout.
 data Creep { limits: u32, backlog: u64, step: u32, period: u64, recycles: Bool }
 
+// The seed 0 gives the first run that was seen to fail.
+fn Creep.drawn(seed: u64) -> Creep {
+  if seed == 0 {
+    return Creep { limits: 1024, backlog: 4096, step: 2, period: 100, recycles: true }
+  }
+
+  var rng = random.new(seed)
+  Creep {
+    limits: 1024 << rng.below(7),
+    backlog: u64(rng.between(1000, 3000)),
+    step: u32(rng.between(1, 8)),
+    period: u64(rng.between(100, 400)),
+    recycles: rng.chance(0.5),
+  }
+}
+
 fn Creep.perform(self, is_baseline: Bool) {
   var builder = builder_with(@limits)
   last = 20 * @backlog
@@ -136,7 +152,7 @@ fn main() {
   } else if kind == "seed" {
     perform_drawn(u64(number), is_baseline)
   } else if kind == "creep" {
-    Creep { limits: 1024, backlog: 4096, step: 2, period: 100, recycles: true }.perform(is_baseline)
+    Creep.drawn(u64(number)).perform(is_baseline)
   } else {
     panic("there's no such kind of run")
   }

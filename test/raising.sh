@@ -23,5 +23,5 @@ compare() {
 
 for number in 0 1 2 3 4; do compare case $number; done
 for number in $(seq 20); do compare seed $number; done
-compare creep 0
+for number in $(seq 0 8); do compare creep $number; done
 exit $status
