@@ -91,7 +91,7 @@ pub unique type Builder {
   limits: Frozen<List<u32>>,  // Each board's max_readings, for drafts to share
   has_clocks: Bool,
   resyncs: List<Resyncs>,  // By board
-  // How many bytes are reserved for an event that's opened now.
+  // How many bytes of room an event needs if it's opened now.
   pub readonly block_size: Size,
   // The numbers of the open events, oldest first.
   pub readonly open_events: List<u64> = [],
@@ -292,7 +292,8 @@ pub fn Builder.open(edit self, event: u64, time: u64? = none) fails OutOfOrder |
     fail BadTime.not_after(last)
   }
 
-  draft = Draft.new(event, @limits, @block_size, @spares.pop(), time, @has_clocks)
+  after_raise = @newest_at_raise > 0
+  draft = Draft.new(event, @limits, @block_size, @spares.pop(), time, @has_clocks, after_raise)
   proof fits_largest_record(draft)
   @buckets.get_or_insert(@bucket_of(event), []).push(draft)
   prove find_draft(@buckets, @bucket_bits, event) is some(found) and found.time == time

@@ -71,17 +71,25 @@ pub fn largest_record(max_readings: [u32], with_stamps: Bool = false) -> Size {
 // Returns an empty block with at least this capacity, and how many bytes it has room for. That's a
 // spare record's if it's large enough. One that's too small is freed and never grown, since growing
 // a list copies its unused room too, which makes all of that resident.
-fn empty_block(capacity: Size, take spare: Record?) -> (List<u8>, Size) {
+fn empty_block(capacity: Size, take spare: Record?, after_raise: Bool) -> (List<u8>, Size) {
   claim result.0.is_empty() and result.1 >= capacity
 
   var (block, reserved) = match take spare {
     some(record) if record.reserved >= capacity => (record.bytes, record.reserved)
-    else => (List<u8>(), capacity)
+    else => (List<u8>(), if after_raise { with_headroom(capacity) } else { capacity })
   }
 
   block.clear()
   block.reserve_exact(reserved)  // A spare needs this if it's a copy, which has only its bytes.
   (block, reserved)
+}
+
+// Rounds a capacity up, so that a small raise seldom needs blocks of a new size. The pages that a
+// freed block used stay resident, and a block of another size has them in its unused room.
+fn with_headroom(capacity: Size) -> Size {
+  claim capacity <= result <= capacity + min(capacity / 4, 1 << 24)
+
+  capacity.round_up(1 << (u64(capacity).bit_width() - 3).clamp(0, 24))
 }
 
 // The capacity is reserved before any payload, since a block that grew would copy them again.
@@ -92,6 +100,7 @@ pub fn Draft.new(
   take spare: Record? = none,
   time: u64? = none,
   with_stamps: Bool = false,
+  after_raise: Bool = false,
 ) -> Draft {
   require 1 <= limits.value.size <= max_boards, time is not none or not with_stamps
 
@@ -100,7 +109,7 @@ pub fn Draft.new(
   claim every board in 0..result.board_count() { result.sent(board) is none }
 
   board_count = limits.value.size
-  var (block, reserved) = empty_block(capacity, spare)
+  var (block, reserved) = empty_block(capacity, spare, after_raise)
   block.grow_to(payloads_start(board_count, with_stamps), 0)
   Draft {
     event,
@@ -146,7 +155,7 @@ pub fn Draft.make_room(edit self, limits: [u32], edit spares: List<Record>) {
   capacity = largest_record(@limits.value, @with_stamps)
   if capacity <= @reserved { return }
 
-  var (larger, reserved) = empty_block(capacity, spares.pop())
+  var (larger, reserved) = empty_block(capacity, spares.pop(), after_raise: true)
   larger.extend(@block)
   @block = larger
   @reserved = reserved
