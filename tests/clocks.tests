@@ -211,3 +211,17 @@ test "records with and without times are read back in turn" {
     expect RecordView.parse(third.bytes[..size]) fails :truncated
   }
 }
+
+test "a board without a clock is matched by its own counter, beside a shorter one with a clock" {
+  var builder = Builder.new([
+    Board { counter_bits: 1, max_readings: 0, clock: BoardClock { delay: 10, tolerance: 5 } },
+    Board { counter_bits: 8, max_readings: 0 },
+  ])
+
+  for index, event in [u64(1), 2, 3, 257] { builder.open(event, time: 1000 * u64(index + 1)) }
+  expect builder.add(Fragment.encode(1, 3, :big, [])) == Placed { event: 3, is_complete: false }
+  expect builder.add(Fragment.encode(1, 1, :big, [])) fails :ambiguous(1, 257)
+  expect builder.add(Fragment.encode(1, 5, :big, [])) fails :no_open_event
+  expect builder.add(Fragment.encode(0, 1, :big, [], stamp: 3010))
+    == Placed { event: 3, is_complete: true }
+}
