@@ -172,11 +172,15 @@ pub unique type Builder {
   // A finished event leaves no bucket behind, or a long run would fill memory with them.
   claim every _, bucket in @buckets { not bucket.is_empty() }
 
-  // Finding an event never means searching others, unless some board can't tell them apart.
+  // Finding an event never means searching others, unless some board can't tell them apart. A board
+  // with a clock never makes one without a clock search.
   claim every _, bucket in @buckets {
     every draft in bucket {
       every other in bucket {
-        any board in @boards { board.confuses(draft.event, other.event) }
+        any board in @boards {
+          board.confuses(draft.event, other.event)
+            and (board.clock is none or every peer in @boards { peer.clock is not none })
+        }
       }
     }
   }
