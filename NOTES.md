@@ -15,6 +15,7 @@
 12. No fragment is accepted with more readings than its board's limit at that moment.
 13. Changing one board's limit changes no answer for another board's fragments, and a refused change changes nothing.
 14. Raising a limit never makes unused room take up resident memory, whatever is open or recycled.
+15. A short counter on a board with a clock doesn't slow adding from the boards without one.
 
 ## Other rules
 - A board's first accepted fragment for an event stands, with its stamp, and a later one is rejected as a duplicate, even if it differs.

@@ -1,6 +1,6 @@
 // Decides which event each fragment belongs to.
 
-part stamped, proofs/counters
+part endings, stamped, proofs/counters
 
 must not panic
 
@@ -101,16 +101,22 @@ pub unique type Builder {
   last_time: u64? = none,
   // Events after this one were opened since any limit rose, and so have room for the current ones.
   newest_at_raise: u64 = 0,
-  // The open events, by what the narrowest counter shows for them. Every counter has those bits, so
-  // every event that a fragment could mean is in one bucket, and is usually alone there.
+  // The open events, by what the narrowest counter without a clock shows for them. Every event that
+  // an unstamped fragment could mean is in one bucket, and is usually alone there.
   buckets: Map<u64, List<Draft>> = Map(),
   bucket_bits: CounterBits,
+  // Their numbers, by what the narrowest counter with a clock shows. It's empty if there's none.
+  endings: Endings,
   spares: List<Record> = [],
 }
   claim 1 <= @boards.size <= max_boards
   claim every method except [set_max_readings] { @boards == old @boards }
-  claim every board in @boards { @bucket_bits <= board.counter_bits }
-  claim any board in @boards { @bucket_bits == board.counter_bits }
+  claim is_narrowest(@bucket_bits, @boards, with_clock: false)
+  claim is_narrowest(@endings.bits, @boards, with_clock: true)
+  claim every event: u64 {
+    @endings.has(event) == (@has_clocks and @open_events.has(event))
+  }
+
   claim every event in @open_events { @last_opened is some(last) and event <= last }
   claim every i, event in @open_events {
     every earlier in @open_events[..i] { earlier < event }
@@ -176,12 +182,7 @@ pub unique type Builder {
   // with a clock never makes one without a clock search.
   claim every _, bucket in @buckets {
     every draft in bucket {
-      every other in bucket {
-        any board in @boards {
-          board.confuses(draft.event, other.event)
-            and (board.clock is none or every peer in @boards { peer.clock is not none })
-        }
-      }
+      every other in bucket { may_share_bucket(@boards, draft.event, other.event) }
     }
   }
 
@@ -202,6 +203,31 @@ pub unique type Builder {
   }
 
 spec fn limits_of(boards: [Board]) -> [u32] { boards.map(board => board.max_readings) }
+
+// Whether this is the narrowest counter of the boards with clocks, or of those without. If there
+// are no such boards, it's the widest that a counter can be.
+spec fn is_narrowest(bits: CounterBits, boards: [Board], with_clock: Bool) -> Bool {
+  (every board in boards {
+    if (board.clock is not none) == with_clock { bits <= board.counter_bits }
+  })
+    and (bits == 32 or any board in boards {
+      (board.clock is not none) == with_clock and bits == board.counter_bits
+    })
+}
+
+fn narrowest_counter(boards: [Board], with_clock: Bool) -> CounterBits {
+  claim is_narrowest(result, boards, with_clock)
+
+  alike = boards.filter(board => (board.clock is not none) == with_clock)
+  alike.min_by(board => board.counter_bits)?.counter_bits else 32
+}
+
+spec fn may_share_bucket(boards: [Board], event: u64, other: u64) -> Bool {
+  any board in boards {
+    board.confuses(event, other)
+      and (board.clock is none or every peer in boards { peer.clock is not none })
+  }
+}
 
 // Whether an event has been finished, or its number was skipped.
 spec fn Builder.is_closed(self, event: u64) -> Bool {
@@ -246,7 +272,6 @@ pub fn Builder.new(boards: [Board]) -> Builder {
     }
   }
 
-  narrowest = boards.min_by(board => board.counter_bits) else never
   has_clocks = boards.any(board => board.clock is not none)
   limits = Frozen.of(boards.map(board => board.max_readings))
   Builder {
@@ -255,7 +280,8 @@ pub fn Builder.new(boards: [Board]) -> Builder {
     has_clocks,
     resyncs: List.filled(boards.size, Resyncs.new()),
     block_size: largest_record(limits.value, has_clocks),
-    bucket_bits: narrowest.counter_bits,
+    bucket_bits: narrowest_counter(boards, with_clock: false),
+    endings: Endings { bits: narrowest_counter(boards, with_clock: true) },
   }
 }
 
@@ -299,6 +325,7 @@ pub fn Builder.open(edit self, event: u64, time: u64? = none) fails OutOfOrder |
   after_raise = @newest_at_raise > 0
   draft = Draft.new(event, @limits, @block_size, @spares.pop(), time, @has_clocks, after_raise)
   proof fits_largest_record(draft)
+  proof narrowest_confuses(@boards, @bucket_bits)
   @buckets.get_or_insert(@bucket_of(event), []).push(draft)
   prove find_draft(@buckets, @bucket_bits, event) is some(found) and found.time == time
   prove every other in @open_events {
@@ -306,7 +333,11 @@ pub fn Builder.open(edit self, event: u64, time: u64? = none) fails OutOfOrder |
   }
 
   @open_events.push(event)
-  if @has_clocks and time is some(ticks) { @open_times.push(ticks) }
+  if @has_clocks and time is some(ticks) {
+    @open_times.push(ticks)
+    @endings.push(event)
+  }
+
   @last_opened = event
   @last_time = time else @last_time
 }
@@ -357,7 +388,9 @@ pub inline fn Builder.place(edit self, fragment: Fragment) -> Placed fails Rejec
   }
 
   prove every event in @open_events {
-    if @boards.get(fragment.board) is some(sender) and could_mean(sender, fragment.counter, event) {
+    if @boards.get(fragment.board) is some(sender)
+        and sender.clock is none
+        and could_mean(sender, fragment.counter, event) {
       @bucket_of(event) == @bucket_of(fragment.counter)
     }
   } by {
@@ -712,7 +745,11 @@ pub fn Builder.finish(edit self, event: u64) -> Record? {
   position = @open_events.partition_point(other => other < event)
   prove @open_events.get(position) == event  // The list is sorted, and it has the event.
   @open_events.remove(position)
-  if @has_clocks { @open_times.remove(position) }
+  if @has_clocks {
+    @open_times.remove(position)
+    @endings.remove(event)
+  }
+
   draft.finish()
 }
 

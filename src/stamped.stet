@@ -18,9 +18,15 @@ fn Builder.find_stamped(self, fragment: Fragment, clock: BoardClock, stamp: u64)
 
   (board, counter) = (fragment.board, fragment.counter)
   (oldest, newest) = (@open_events[start], @open_events[end - 1])
-  event = @first_showing(board, counter, oldest, newest)
-    else fail :out_of_step(board, counter, if oldest == newest { oldest } else { none })
 
+  // Most stamps fit just one event, and searching would cost them cache misses in a backlog.
+  if oldest == newest {
+    if @shown_for(board, oldest) != counter { fail :out_of_step(board, counter, oldest) }
+    return oldest
+  }
+
+  event =
+    @first_showing(board, counter, oldest, newest) else fail :out_of_step(board, counter, none)
   if event < newest and @first_showing(board, counter, event + 1, newest) is some(second) {
     fail :ambiguous(event, second)
   }
@@ -28,11 +34,19 @@ fn Builder.find_stamped(self, fragment: Fragment, clock: BoardClock, stamp: u64)
   event
 }
 
+fn Builder.shown_for(self, board: u16, event: u64) -> u32 {
+  require board < @boards.size
+
+  claim result == @expected(board, event)
+
+  @boards[board].counter_for(event +% u64(@resyncs[board].shift_for(event)))
+}
+
 // Returns the oldest open event in first..=last for which a board should show a counter. Between
 // two resyncs, the numbers of all such events end in the same bits.
 fn Builder.first_showing(self, number: u16, counter: u32, first: u64, last: u64) -> u64? {
   require number < @boards.size
-  proved require counter < 1 << @boards[number].counter_bits
+  proved require @boards[number].clock is not none and counter < 1 << @boards[number].counter_bits
 
   claim if result is some(found) {
     @open_events.has(found) and first <= found <= last and @expected(number, found) == counter
@@ -60,57 +74,10 @@ fn Builder.first_showing(self, number: u16, counter: u32, first: u64, last: u64)
       shift_moves_ending(event, resyncs.shift_for(start), counter, board.counter_bits)
     }
 
-    if @first_ending_in(board, ending, start, end) is some(event) { return event }
+    if @endings.first_ending_in(board, ending, start, end) is some(event) { return event }
     if end == last { return none }
     start = end + 1
   }
-}
-
-// Returns the oldest open event in first..=last whose number ends in a counter's bits.
-fn Builder.first_ending_in(self, board: Board, ending: u32, first: u64, last: u64) -> u64? {
-  proved require @bucket_bits <= board.counter_bits and ending < 1 << board.counter_bits
-
-  claim if result is some(found) {
-    @open_events.has(found) and first <= found <= last and could_mean(board, ending, found)
-  }
-
-  claim every event in @open_events {
-    if first <= event <= last and could_mean(board, ending, event) {
-      result is some(found) and found <= event
-    }
-  }
-
-  prove every event in @open_events {
-    if could_mean(board, ending, event) { @bucket_of(event) == @bucket_of(ending) }
-  } by {
-    fewer_bits_agree(event, @bucket_bits, board.counter_bits)
-  }
-
-  bucket = try @buckets.get(@bucket_of(ending))
-  var at = count_before(bucket, first)
-  while at < bucket.size and bucket[at].event <= last {
-    invariant every later in at..bucket.size { bucket[later].event >= first }
-    invariant every done in 0..at {
-      bucket[done].event < first or not could_mean(board, ending, bucket[done].event)
-    }
-
-    decreases bucket.size - at
-
-    // No number before event + gap has this ending.
-    event = bucket[at].event
-    gap = board.counter_for(u64(ending) -% event)
-    proof gap_skips_no_ending(event, event, ending, board.counter_bits)
-    prove every later: u64 {
-      if later >= event and could_mean(board, ending, later) { later >= event + gap }
-    } by {
-      gap_skips_no_ending(event, later, ending, board.counter_bits)
-    }
-
-    if gap == 0 { return event }
-    at = count_before(bucket, try event.checked_add(gap))
-  }
-
-  none
 }
 
 fn count_before(bucket: [Draft], event: u64) -> Size {
