@@ -159,7 +159,7 @@ test damage_from_setting {
   7, 1    => :bad_header
   23, 255 => :bad_header
   24, 1   => :bad_header  // Its padding isn't zeros.
-  16, 160 => :truncated
+  16, 160 => :bad_directory
   16, 128 => :bad_directory
   48, 112 => :bad_directory  // Board 0 has board 3's payload.
   48, 136 => :bad_directory  // It isn't aligned.
