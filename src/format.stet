@@ -8,6 +8,18 @@ spec fn begins_with_record(bytes: [u8]) -> Bool {
   1 <= board_count <= 65_536 and size <= bytes.size and is_record(bytes[..Int(size)], board_count)
 }
 
+// Whether the directory is all there, and doesn't describe a record of the size in the header.
+spec fn has_wrong_directory(bytes: [u8]) -> Bool {
+  board_count = bytes.le32(4) else return false
+  size = bytes.le64(16) else return false
+  if not (1 <= board_count <= 65_536 and directory_end(board_count) <= bytes.size <= 1 << 48) {
+    return false
+  }
+
+  start = payloads_start(board_count, appears_at(bytes, "EVS3", 0))
+  not is_laid_out(directory_of(bytes, board_count), start, size)
+}
+
 spec fn is_record(bytes: [u8], board_count: BoardCount) -> Bool {
   start = payloads_start(board_count, appears_at(bytes, "EVS3", 0))
   if not start <= bytes.size <= 1 << 48 { return false }

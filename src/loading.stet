@@ -24,6 +24,9 @@ pub fn RecordView.parse(bytes: [u8]) -> (RecordView, [u8]) fails Damage {
   claim succeeds == begins_with_record(bytes)
   claim if succeeds { result.0.bytes + result.1 == bytes }
   claim if fails :truncated { bytes.size < 32 or bytes.size < bytes.load_le64(16) }
+  claim if has_wrong_directory(bytes) {
+    fails reason and reason is :not_a_record | :bad_header | :bad_directory
+  }
 
   if bytes.size < header_size { fail :truncated }
   if not bytes.starts_with(untimed_magic) and not has_time(bytes) { fail :not_a_record }
@@ -65,6 +68,16 @@ pub proof fn partial_record_is_truncated(record: Record, size: Size) {
   require size < record.bytes.size
 
   claim RecordView.parse(record.bytes[..size]) fails :truncated
+}
+
+// A reader that has a record's directory is never told to wait for more because of a damaged size.
+pub proof fn damaged_size_is_not_truncated(record: Record, saved: [u8]) {
+  spec end = directory_end(record.board_count)
+
+  require end <= saved.size, saved.le64(16) != record.bytes.le64(16)
+  require saved[..16] == record.bytes[..16], saved[24..end] == record.bytes[24..end]
+
+  claim RecordView.parse(saved) fails reason and reason is :bad_header | :bad_directory
 }
 
 fn bitmap_matches(bytes: [u8], entries: [Entry]) -> Bool {
