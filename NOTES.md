@@ -16,6 +16,7 @@
 13. Changing one board's limit changes no answer for another board's fragments, and a refused change changes nothing.
 14. Raising a limit never makes unused room take up resident memory, whatever is open or recycled.
 15. A short counter on a board with a clock doesn't slow adding from the boards without one.
+16. Once a record's directory is all there, it's only called cut short if that directory agrees with its size.
 
 ## Other rules
 - A board's first accepted fragment for an event stands, with its stamp, and a later one is rejected as a duplicate, even if it differs.
@@ -28,5 +29,6 @@
 - If both an event's number and its time are wrong, `open` refuses the number. A refused `open` uses up neither.
 - A resync is refused, and changes nothing, for the first of: an unknown board, a board without a clock, too wide a counter, and an event that isn't open.
 - An event without a time is saved as it was before there were times, and records from then still open.
+- A record that's cut short is called that even if its bitmap, stamps or padding are damaged too, and so are any bytes that are too few for a header.
 - Payloads lie in the order that they arrived, so two records of the same readings can differ as bytes.
 - Alignment is counted from the start of the record. Where that lies in memory is up to the allocator.

@@ -36,13 +36,17 @@ pub fn RecordView.parse(bytes: [u8]) -> (RecordView, [u8]) fails Damage {
   start = payloads_start(board_count, has_stamps(bytes))
   if size < start { fail :bad_header }
   if not has_time(bytes) and not is_zero_padded(bytes, 24) { fail :bad_header }
+  if directory_end(board_count) > bytes.size { fail :truncated }
+
+  // The directory comes first, or a damaged size would look like a record that's cut short.
+  entries = List.filled_by(board_count, board => load_entry(bytes, board_count, board))
+  prove entries == directory_of(bytes, board_count)
+  if not entries.all(entry => entry.fits(size)) { fail :bad_directory }
+  if not are_end_to_end(entries, start, size) { fail :bad_directory }
   if size > bytes.size { fail :truncated }
 
   block = bytes[..size]
-  entries = List.filled_by(board_count, board => load_entry(block, board_count, board))
   prove entries == directory_of(block, board_count)
-  if not entries.all(entry => entry.fits(size)) { fail :bad_directory }
-  if not are_end_to_end(entries, start, size) { fail :bad_directory }
 
   // A count that's one too low would otherwise hide a reading in the padding.
   if not entries.all(entry => is_zero_padded(block, Int(entry.offset) + entry.payload_size())) {
