@@ -88,6 +88,38 @@ landed in event 4
 
 **A higher limit only reaches the events in which no readings have landed yet,** and those that you open later. Any other event's block can't grow without copying its payloads a second time. There a board keeps the room that it had, and a fragment that's too large for that is rejected as `:no_room`. So for a laser calibration, raise the limit before you add any of the laser event's fragments.
 
+## Saving records, and restarting after a crash
+Save records one after another, and read them back in turn with `RecordView.parse`. It says `:truncated` if the bytes end partway through a record, so a reader can wait for more. Once a record's directory is all there, a size that disagrees with it is `:bad_directory`, however few bytes follow.
+
+**A record that's cut short is only sure to be refused at the end of the bytes.** If you append after it, the next record's first bytes can be read as its readings, and without a checksum nothing tells them apart. So each time that a writer starts, it has to cut off any torn end before it appends:
+
+```stet
+import io
+import lab/eventrecords { Board, Builder, RecordView }
+
+// Returns where the last whole record ends. It fails with any damage other than a torn end.
+fn end_of_whole_records(saved: [u8]) -> Size {
+  var rest = saved
+  loop {
+    (_, after) = RecordView.parse(rest) catch :truncated { return saved.size - rest.size }
+    rest = after
+  }
+}
+
+fn main() {
+  var log = io.open_appender("run.events")
+  end = end_of_whole_records(log.file.read_all())  // Damage stops it here, with the file as it was.
+  log.cut_to(end)
+
+  var builder = Builder.new([Board { counter_bits: 8, max_readings: 64 }])
+  builder.open(3)
+  record = builder.finish(3) else panic("event 3 is open")
+  log.add(record.bytes)
+  log.sync()
+}
+```
+This reads the whole file into memory. It can't mend a file that has already been appended to after a torn record. There it may report damage, keep the torn record with its wrong readings, or take the later records for part of the torn end and cut them off.
+
 ## Calls
 | Call | What it does |
 |-|-|
@@ -131,7 +163,7 @@ Neither fragments nor records have a checksum, so add your own if your link or y
 | A dark board's offset, to the edge of another payload | No difference |
 | The number of boards, past a multiple of 128, if the bytes that are then taken for the directory happen to fit | Readings under other boards' numbers |
 
-Several changes that agree can do more. For example, if the directory entries of two boards that reported trade places, each shows the other's readings.
+Several changes that agree can do more. For example, if the directory entries of two boards that reported trade places, each shows the other's readings. [A torn record with another after it](#saving-records-and-restarting-after-a-crash) can read as good too.
 
 In a fragment, damage to a reading isn't noticed. Nor is damage that leaves its stamp within the tolerance, or damage to its board, its counter or its stamp, if they then name another empty place that it fits. It lands there, and that place's own fragment is rejected as a duplicate.
 
@@ -161,7 +193,8 @@ Limits:
 
 Reading:
 - Every record, whether it was finished or parsed, keeps to the format, whose rules are in [src/format.stet](src/format.stet). Each payload's offset and the total size are multiples of 16, no two payloads overlap, and all padding is zeros.
-- `RecordView.parse` accepts bytes exactly if they begin with such a record. A finished record always reads back as it was, whatever is saved after it. One that's cut short anywhere is refused as `:truncated`.
+- `RecordView.parse` accepts bytes exactly if they begin with such a record. A finished record always reads back as it was, whatever is saved after it. One that's cut short anywhere, with nothing after it, is refused as `:truncated`. With [something after it](#saving-records-and-restarting-after-a-crash), it may be accepted.
+- Once a record's directory is all there, it's never refused as `:truncated` if that directory disagrees with its size. A finished record in which just the size has changed is then refused as `:bad_header` or `:bad_directory`.
 - `missing_bitmap` and `missing_boards` name exactly the boards that read as silent.
 - `time` and `stamp` give what the record's bytes say. A silent board never has a stamp, and nor does any board of an event without a time.
 - `readout` gives what the board's directory entry says. `get`, `list` and each step of `iter` decode a reading's fields as the format says, in the board's byte order.
@@ -176,7 +209,8 @@ No fragment, time, resync, limit or saved record can make the package panic.
 - **That resyncs don't pile up in memory.** It's proved that just after a resync, the board keeps at most two for each open event, and one more. The bytes were only measured by hand, over 30 million resyncs.
 - **That an event without a time has the bytes that it always had.** [tests/clocks.tests](tests/clocks.tests) writes and reads a record from before there were times.
 - **The table of unnoticed damage.** [tests/damage.tests](tests/damage.tests) tries every change to one byte of sample records with and without stamps, and other numbers of boards. The table isn't proved to be complete.
-- **Which `Damage` a record gets,** if it isn't just cut short. Most messages' wording isn't tested.
+- **That a writer that restarts keeps just its whole records.** [tests/files.tests](tests/files.tests) tries the recipe with a crash at every byte of sample files, and with a bit flipped in each.
+- **Which `Damage` a record gets,** beyond what's proved above. Most messages' wording isn't tested.
 
 The whole builder is also compared with [a plain model](tests/model.tests), with 1 to 134 boards, with and without clocks, resyncs and changes of limit.
 

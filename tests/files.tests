@@ -1,6 +1,7 @@
 // Files of several records, which are damaged or cut short.
 
-import eventrecords { Board, Builder, Damage, Fragment, Reading, RecordView }
+import eventrecords { Board, BoardClock, Builder, Damage, Fragment, Reading, RecordView }
+import random { Rng }
 
 const pulse = Reading { channel: 1, charge: 2, time: 3 }
 
@@ -45,4 +46,81 @@ test "no flipped bit in a size makes a whole record look cut short" {
 test "any beginning of a good record is cut short" {
   bytes = three_records()
   for size in 0..144 { expect damage_in(bytes[..size]) == :truncated }
+}
+
+test "a torn record reads as good if another is saved straight after it" {
+  saved = record_for(1)[..112].list() + record_for(2)
+  (view, rest) = RecordView.parse(saved)
+  expect view.readout(1) is :lit(readings) and readings.payload == record_for(2)[..32]
+  expect damage_in(rest) == :not_a_record
+}
+
+// This is README.md's recipe for a writer that restarts.
+fn end_of_whole_records(saved: [u8]) -> Size {
+  var rest = saved
+  loop {
+    (_, after) = RecordView.parse(rest) catch :truncated { return saved.size - rest.size }
+    rest = after
+  }
+}
+
+test "a writer that restarts appends after its last whole record" {
+  var saved = record_for(1) + record_for(2)[..112]
+  expect end_of_whole_records(saved) == 144
+  saved.truncate(144)
+  saved.extend(record_for(3))
+
+  (first, rest) = RecordView.parse(saved)
+  (second, left_over) = RecordView.parse(rest)
+  expect first.event() == 1 and second.event() == 3 and left_over.is_empty()
+}
+
+test "a writer that restarts stops at a damaged size" {
+  expect end_of_whole_records(with_flipped_size(16)) fails :bad_directory
+}
+
+// It's in any of the three formats, and its boards are silent, dark or lit.
+fn any_record(edit rng: Rng) -> List<u8> {
+  time: u64? = if rng.chance(0.7) { 1000 } else { none }
+  stamp = if rng.chance(0.5) { time } else { none }
+  clock = stamp.map(_ => BoardClock { delay: 0, tolerance: 0 })
+  board_count = rng.between(1, 5)
+  var builder =
+    Builder.new(List.filled(board_count, Board { counter_bits: 8, max_readings: 3, clock }))
+  builder.open(7, time)
+  for board in 0..board_count {
+    readings = List.filled(rng.below(4), pulse)
+    if rng.chance(0.8) {
+      _ = builder.add(Fragment.encode(u16(board), 7, :big, readings, stamp))
+    }
+  }
+
+  record = builder.finish(7) else panic("the event is open")
+  record.bytes
+}
+
+test "wherever a writer crashes, it keeps just its whole records" (seed: u64) {
+  var rng = random.new(seed), whole = List<u8>()
+  for _ in 0..3 {
+    next = any_record(edit rng)
+    for size in 0..next.size {
+      expect end_of_whole_records(whole + next[..size]) == whole.size
+    }
+
+    whole.extend(next)
+  }
+
+  expect end_of_whole_records(whole) == whole.size
+}
+
+test "no flipped bit makes a writer that restarts drop a record" (seed: u64) {
+  var rng = random.new(seed)
+  var saved = any_record(edit rng) + any_record(edit rng)
+  for at in 0..saved.size {
+    bit = u8(1) << rng.below(8)
+    saved[at] ^= bit
+    kept = end_of_whole_records(saved) catch _ { saved.size }
+    expect kept == saved.size
+    saved[at] ^= bit
+  }
 }
