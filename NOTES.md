@@ -1,5 +1,8 @@
 # Notes
 
+## Open questions
+- **Is it enough that rule 14 only holds while the program isn't on huge pages?** Stet's allocator turns to them by itself once the heap is past 32 MB and half used, as a deep backlog with small limits makes it. Unused room in new blocks is then resident, whether a limit was raised or was high from the start. A package can't turn that off, and could only avoid it by reserving less than rule 5 needs. README.md gives the numbers and a way around it.
+
 ## Rules that must always hold
 1. Every fragment lands in exactly one event, or is rejected with a reason and changes nothing.
 2. A fragment that could mean two open events is never guessed into either.

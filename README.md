@@ -130,7 +130,7 @@ This reads the whole file into memory. It can't mend a file that has already bee
 | `builder.resync(board, counter, event)` | Says that a board with a clock shows this counter for an open event, and counts on from there for every later one. That overrides its resyncs from that event on, and earlier events expect what they did. It can fail with `BadResync`. |
 | `builder.set_max_readings(board, limit)` | Changes a board's limit on readings, to any u32. It fails with `BadLimit` if there's no such board. |
 | `builder.max_readings(board)` | Gives a board's current limit, or none if there's no such board. |
-| `builder.block_size` | Is how many bytes an event reserves under the current limits. An event from before a limit was lowered can have a larger record. |
+| `builder.block_size` | Is how many bytes of room an event needs under the current limits. An event from before a limit was lowered can have a larger record. |
 | `builder.open_events` | Lists the open events, oldest first. |
 | `builder.finish(event)` | Closes an event, complete or not, and returns its `Record`. |
 | `builder.recycle(record)` | Lets a later event use the record's memory. |
@@ -145,8 +145,8 @@ The formats are at the top of [src/fragment.stet](src/fragment.stet), [src/readi
 ## What's up to you
 - **Open an event before its fragments come, and keep it open while they still could.** Only open events are matched. If an unstamped fragment's own event isn't open, but one that's a whole number of counter laps away is, nothing tells them apart and it lands in that one. That event's own fragment is then rejected as a duplicate. This goes for a repeat too, so if your link can repeat a fragment a lap late, even a complete event has to stay open.
 - **Keep the open events within one lap of the shortest counter that has no clock.** Beyond that, its fragments are rejected as ambiguous, as is one whose stamp and counter both fit two events. Drop those, since adding one again after finishing one of its events would be a guess.
-- **Set `max_readings` to what a board can really send.** Each open event reserves `builder.block_size` bytes, which is room for every board's largest fragment. If the machine can't reserve that much, `open` runs out of memory. Raising a limit reserves nothing by itself, but an open event grows when its first readings land, so then that `add` can run out too. Lowering one doesn't shrink open or recycled blocks.
-- **To keep many records in memory, keep copies.** A finished record still holds its whole block, however few bytes it has. `kept.push(copy record)` keeps just those bytes, and then you can recycle the original. A builder holds each recycled block until an event needs it.
+- **Set `max_readings` to what a board can really send.** Each open event reserves `builder.block_size` bytes, which is room for every board's largest fragment. If the machine can't reserve that much, `open` runs out of memory. Raising a limit reserves nothing by itself, but an open event grows when its first readings land, so then that `add` can run out too. Once a limit has risen, a new block reserves up to a quarter more than it needs, and at most 16 MB more. Lowering one doesn't shrink open or recycled blocks.
+- **To keep many records in memory, keep copies.** A finished record still holds its whole block, however few bytes it has. `kept.push(copy record)` keeps just those bytes, and then you can recycle the original. A builder holds each recycled block until an event needs a block, and frees it then if it's too small. Recycling a copy saves nothing, since it reserves its original's room again.
 
 ## Damage that goes unnoticed
 Neither fragments nor records have a checksum, so add your own if your link or your storage can change bytes.
@@ -202,9 +202,10 @@ Reading:
 No fragment, time, resync, limit or saved record can make the package panic.
 
 ## What's only tested or checked
-- **That a payload is copied once.** The proofs show that an event's room is enough, and only grows while it has no payload, but don't see memory. [tests/copying.tests](tests/copying.tests) checks that `open` reserves it, that `add` and `finish` then allocate nothing, and that a recycled block is used again. After a limit is raised, it checks that an open event grows at its first readings, and never later. Nothing but the benchmark would notice a second copy within the block.
+- **That a payload is copied once.** The proofs show that an event's room is enough, and only grows while it has no payload, but don't see memory. [tests/copying.tests](tests/copying.tests) checks that `open` reserves it, that `add` and `finish` then allocate nothing, and that a recycled block is used again. After a limit is raised, it checks that an open event gets a larger block at its first readings, and never later. Nothing but the benchmark would notice a second copy within the block.
 - **That one board's limit changes no later answer for the others.** The proof covers only the moment of the change. [tests/model.tests](tests/model.tests) compares whole runs in which that board's fragments keep within both its old and new limits. If they don't, the rule can fail: whether one of them lands can decide whether its event is complete, and whether another board's fragment is rejected there as `:no_room`.
-- **That skipping event numbers doesn't slow `add`.** It's proved that events are only stored together if the shortest counter shows the same for them, and [test/skipping.stet](test/skipping.stet) times 32-bit counters. That shortest counter may be on a board with a clock. If the open events span many of its laps, adding is slow for the boards without clocks (see [REVIEWS.md](REVIEWS.md)).
+- **That raising a limit doesn't make unused room resident.** [test/raising.sh](test/raising.sh) compares the memory and time of chosen and drawn runs with runs that have no block to replace. Their limits start at 1,024 or more. See [Memory](#memory) for what it leaves out.
+- **That neither skipping event numbers nor a short counter with a clock slows the boards without one.** It's proved that, if any board has no clock, events are only stored together if such a board can't tell them apart. [test/skipping.stet](test/skipping.stet) and [test/mixed.stet](test/mixed.stet) time `add`.
 - **That stamped fragments stay quick with 65,536 events open.** [test/backlog.stet](test/backlog.stet) times it.
 - **That resyncs don't pile up in memory.** It's proved that just after a resync, the board keeps at most two for each open event, and one more. The bytes were only measured by hand, over 30 million resyncs.
 - **That an event without a time has the bytes that it always had.** [tests/clocks.tests](tests/clocks.tests) writes and reads a record from before there were times.
@@ -226,11 +227,23 @@ The number of boards given to `Builder.new`, the board given to `readout` or `st
 
 Those recycle their records. With 25 MB blocks that are mostly empty, it's 25 times slower if you don't.
 
-Within one lap of the shortest counter, `add` doesn't search the other open events. `finish` takes time in proportion to how many newer ones are open, which is about 10 µs for 65,536.
+Within one lap of the shortest counter that has no clock, adding an unstamped fragment doesn't search the other open events, however short the counters with clocks are. With 48 boards, a 1-bit counter on the one with a clock and 65,536 events open, adding a reading from every board for each took 0.2 s. `finish` takes time in proportion to how many newer events are open, which is about 10 µs for 65,536.
 
-`set_max_readings` takes time in proportion to the number of boards, however many events are open: about 0.1 µs for 48 boards, and 20 µs for 65,536. If an event was open when a limit rose, the `add` of its first readings grows its block, which took about 1.3 µs with 48 boards and small limits.
+`set_max_readings` takes time in proportion to the number of boards, however many events are open: about 0.1 µs for 48 boards, and 20 µs for 65,536. If an event was open when a limit rose, the `add` of its first readings may move it to a larger block. With 48 boards, that took about 0.5 µs with small limits, and 4 µs with 25 MB blocks.
 
-A stamped fragment's event is found by binary search. With 48 boards and 65,536 events open, `add` took about 160 ns, and 260 ns with every board resynced at every event. Three things are slower:
+A stamped fragment's event is found by binary search. With 48 boards, 65,536 events open and fragments in order, `add` took about 200 ns, and 300 ns with every board resynced at every event. Fully shuffled, it took 1.3 µs. Three things are slower:
 - Each of the board's resyncs among the events that one stamp fits adds about 40 ns. That only tells if the tolerance spans hundreds of them.
-- If the board's counter is wider than the detector's shortest, each of its laps among those events can add a search too.
-- `finish` also shifts the open events that the shortest counter can't tell from its own. With a 1-bit counter and 65,536 open, that makes it four times slower.
+- If the board's counter is wider than the shortest that has a clock, each of its laps among those events can add a search too.
+- `finish` also shifts the numbers of the open events that this shortest counter can't tell from its own. With a 1-bit counter and 65,536 open, that makes it about a third slower.
+
+## Memory
+A block's unused room is reserved but never written, so it doesn't take up resident memory. A block that's too small for a raised limit is replaced, and none of its room is copied. With 48 boards that each send 4 readings, and records recycled, these are the peaks:
+
+| Limits | Events open | Board 0's new limit | Raised before any open | With them open | Between two such backlogs |
+|-:|-:|-:|-:|-:|-:|
+| 1,024 | 16,384 | 8,192 | 125 MB | 99 MB | 212 MB |
+| 65,536 | 1,000 | 131,072 | 8 MB | 7 MB | 14 MB |
+
+Stet's allocator can add to that in two ways:
+- **It may keep the pages that replaced blocks had used.** So each time that a backlog's blocks are outgrown, it can cost up to that backlog's memory again, as in the last column. Blocks grow in steps of an eighth to a quarter, so a limit that creeps up seldom outgrows them.
+- **It may switch to huge pages, and then unused room does become resident,** up to about 2 MB of each block. A program without tasks does that once its heap is past 32 MB and half used, whether by your own data or by a backlog with small limits. With limits of 4, a backlog of 16,384 and then another with board 0's limit at 8,196, the peak was 1.4 GB. With transparent huge pages turned off for the process, it was 159 MB.
