@@ -10,12 +10,17 @@ status=0
 
 # A run may take three times its baseline's memory, and ten times its time. The shortest take a few
 # ms, so they get 100 more for a busy machine.
-compare() {
-  raised=$("$folder/raising" "$1" "$2" raised)
-  baseline=$("$folder/raising" "$1" "$2" baseline)
+is_cheap() {
+  raised=$("$folder/raising" "$1" "$2" raised) || exit
+  baseline=$("$folder/raising" "$1" "$2" baseline) || exit
   set -- "$1 $2" $raised $baseline
   echo "$1: $2 ms and $3 KB, against $4 ms and $5 KB"
-  if [ "$2" -gt $((10 * $4 + 100)) ] || [ "$3" -gt $((3 * $5)) ]; then
+  [ "$2" -le $((10 * $4 + 100)) ] && [ "$3" -le $((3 * $5)) ]
+}
+
+# Every 10 s, Linux may merge some process's pages into 16 MB of huge ones, so a run gets two tries.
+compare() {
+  if ! is_cheap "$@" && ! is_cheap "$@"; then
     echo "  That's too much."
     status=1
   fi
