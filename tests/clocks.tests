@@ -2,22 +2,11 @@
 
 import codec
 import eventrecords {
-  Board, BoardClock, Builder, Fragment, OutOfOrder, Placed, Reading, Readings, Record, RecordView,
+  Board, BoardClock, Builder, Fragment, OutOfOrder, Placed, Readings, Record, RecordView,
 }
+import ./helpers { builder_with, plain, pulse }
 
-const pulse = Reading { channel: 5, charge: 120, time: 9000 }
 const last_tick = u64.max_value()
-
-// Each event is given as its number and its time.
-fn builder_with(events: [(u64, u64)], delay: i32 = 10) -> Builder {
-  var builder = Builder.new([
-    Board { counter_bits: 8, max_readings: 4, clock: BoardClock { delay, tolerance: 5 } },
-    Board { counter_bits: 8, max_readings: 4 },
-  ])
-
-  for (event, time) in events { builder.open(event, time) }
-  builder
-}
 
 fn stamped(counter: u32, stamp: u64, count: Size = 1) -> List<u8> {
   Fragment.encode(0, counter, :little, List.filled(count, pulse), stamp)
@@ -156,7 +145,8 @@ test "the search for a counter stops at the highest event number" {
 
 // The event's time plus board 0's delay is below zero.
 fn early_record() -> Record {
-  var builder = builder_with([(0, 5)], delay: -10)
+  early = Board { ..plain, clock: BoardClock { delay: -10, tolerance: 5 } }
+  var builder = builder_with([(0, 5)], [early, plain])
   expect builder.add(stamped(0, last_tick - 4)) fails :mistimed
   expect builder.add(stamped(0, 0, count: 0)).event == 0
   expect builder.add(unstamped(0)).is_complete
@@ -184,7 +174,7 @@ fn old_record() -> List<u8> {
 }
 
 test "an event without a time is saved as it always was" {
-  var builder = Builder.new(List.filled(2, Board { counter_bits: 8, max_readings: 4 }))
+  var builder = Builder.new([plain, plain])
   builder.open(1, time: last_tick)
   builder.recycle(try builder.finish(1))
   builder.open(2)

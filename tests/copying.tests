@@ -1,10 +1,10 @@
 // Checks that each payload is copied once. A second copy would need memory, whether for a buffer on
 // the way or for a block that has to grow, so these count what's asked of the heap.
 
-import eventrecords { Board, BoardClock, Builder, ByteOrder, Fragment, Reading, Record }
+import eventrecords { Board, BoardClock, Builder, ByteOrder, Fragment, Record }
 import sim
+import ./helpers { pulse }
 
-const pulse = Reading { channel: 1, charge: 2, time: 3 }
 const trigger_time: u64 = 1000
 
 // The limits are both odd and even, so some payloads need padding.

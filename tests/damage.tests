@@ -1,31 +1,29 @@
 // Pins down which damage to a saved record goes unnoticed. README.md has to name all of it.
 
-import eventrecords { Board, BoardClock, Builder, Damage, Fragment, Reading, RecordView }
+import eventrecords { Board, BoardClock, Fragment, Reading, RecordView }
 import random
+import ./helpers { damage_in, plain, pulse, record_of }
 
-const pulse = Reading { channel: 1, charge: 2, time: 3 }
-
-fn record_of(board_count: Size, fragments: [List<u8>]) -> List<u8> {
-  var builder = Builder.new(List.filled(board_count, Board { counter_bits: 8, max_readings: 2 }))
-  builder.open(7)
-  for bytes in fragments { _ = builder.add(bytes) }
-  record = builder.finish(7) else panic("the event is open")
-  record.bytes
+// Tries every other value of every byte.
+fn expect_unnoticed_only(original: [u8], is_unnoticed: fn(Int, u8) -> Bool) {
+  for at in 0..original.size {
+    for byte in u8(0)..=255 {
+      if byte == original[at] { continue }
+      var bytes = copy original
+      bytes[at] = byte
+      expect (at, byte, damage_in(bytes) is none) == (at, byte, is_unnoticed(at, byte))
+    }
+  }
 }
 
 // The entries are at 48, 64, 80 and 96. Board 0's two readings are at 112, board 1 is dark, board 2
 // is silent, and board 3's one reading is at 128. The record ends at 144.
 fn sample(second: Reading = pulse) -> List<u8> {
-  record_of(4, [
+  record_of([plain; 4], 7, [
     Fragment.encode(0, 7, :little, [pulse, second]),
     Fragment.encode(1, 7, :little, []),
     Fragment.encode(3, 7, :big, [pulse]),
   ])
-}
-
-fn damage_in(bytes: [u8]) -> Damage? {
-  _ = RecordView.parse(bytes) catch damage { return damage }
-  none
 }
 
 table goes_unnoticed(at: Int, byte: u8) -> Bool {
@@ -38,29 +36,20 @@ table goes_unnoticed(at: Int, byte: u8) -> Bool {
 }
 
 test "any change to one byte is refused, unless it gives another possible record" {
-  original = sample()
-  for at in 0..original.size {
-    for byte in u8(0)..=255 {
-      if byte == original[at] { continue }
-      var bytes = copy original
-      bytes[at] = byte
-      expect (at, byte, damage_in(bytes) is none) == (at, byte, goes_unnoticed(at, byte))
-    }
-  }
+  expect_unnoticed_only(sample(), goes_unnoticed)
 }
 
 // Board 0 is lit with the stamp 1010, 1 is dark with the stamp 0, 2 is silent and 3 has no clock.
 // The entries are as in `sample`, the stamps are at 112, 128, 144 and 160, and the readings at 176.
 fn stamped_sample() -> List<u8> {
-  plain = Board { counter_bits: 8, max_readings: 2 }
   clocked = Board { ..plain, clock: BoardClock { delay: 0, tolerance: 1000 } }
-  var builder = Builder.new([clocked, clocked, clocked, plain])
-  builder.open(7, time: 1000)
-  _ = builder.add(Fragment.encode(0, 7, :little, [pulse, pulse], stamp: 1010))
-  _ = builder.add(Fragment.encode(1, 7, :little, [], stamp: 0))
-  _ = builder.add(Fragment.encode(3, 7, :big, [pulse]))
-  record = builder.finish(7) else panic("the event is open")
-  record.bytes
+  fragments = [
+    Fragment.encode(0, 7, :little, [pulse, pulse], stamp: 1010),
+    Fragment.encode(1, 7, :little, [], stamp: 0),
+    Fragment.encode(3, 7, :big, [pulse]),
+  ]
+
+  record_of([clocked, clocked, clocked, plain], 7, fragments, time: 1000)
 }
 
 table goes_unnoticed_with_stamps(at: Int, byte: u8) -> Bool {
@@ -76,22 +65,11 @@ table goes_unnoticed_with_stamps(at: Int, byte: u8) -> Bool {
 }
 
 test "any change to one byte of a record with stamps is refused, unless it gives another record" {
-  original = stamped_sample()
-  for at in 0..original.size {
-    for byte in u8(0)..=255 {
-      if byte == original[at] { continue }
-      var bytes = copy original
-      bytes[at] = byte
-      expect (at, byte, damage_in(bytes) is none)
-        == (at, byte, goes_unnoticed_with_stamps(at, byte))
-    }
-  }
+  expect_unnoticed_only(stamped_sample(), goes_unnoticed_with_stamps)
 }
 
 test "one damaged byte can't lose a time of 0" {
-  var builder = Builder.new([Board { counter_bits: 8, max_readings: 2 }])
-  builder.open(7, time: 0)
-  original = (try builder.finish(7)).bytes
+  original = record_of([plain], 7, [], time: 0)
   for at in 0..original.size {
     for byte in u8(0)..=255 {
       var bytes = copy original
@@ -130,7 +108,7 @@ test "a wrong number of boards is noticed in an ordinary record" (seed: u64) {
   }
 
   rng.shuffle(edit fragments)
-  var bytes = record_of(board_count, fragments)
+  var bytes = record_of(List.filled(board_count, plain), 7, fragments)
   for count in u32(0)..=256 {
     bytes.store_le32(4, count)
     expect (damage_in(bytes) is none) == (count == board_count)
@@ -146,7 +124,7 @@ test "a wrong number of boards goes unnoticed if what's then the directory happe
     fragments.push(Fragment.encode(board, 7, :big, []))
   }
 
-  var bytes = record_of(255, fragments)
+  var bytes = record_of([plain; 255], 7, fragments)
   bytes[4] = 128
   (view, _) = RecordView.parse(bytes)
   expect view.readout(1) is :lit(readings) and readings.list() == [pulse]
@@ -157,7 +135,7 @@ test "a flipped bit is noticed anywhere in the bitmap" {
   var fragments = List<List<u8>>()
   for board in 0..board_count by 3 { fragments.push(Fragment.encode(u16(board), 7, :big, [])) }
 
-  original = record_of(board_count, fragments)
+  original = record_of(List.filled(board_count, plain), 7, fragments)
   expect damage_in(original) is none
   for bit in 0..board_count.round_up(128) {
     var bytes = copy original

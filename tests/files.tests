@@ -1,20 +1,13 @@
 // Files of several records, which are damaged or cut short.
 
-import eventrecords { Board, BoardClock, Builder, Damage, Fragment, Reading, RecordView }
+import eventrecords { Board, BoardClock, Fragment, RecordView }
 import random { Rng }
-
-const pulse = Reading { channel: 1, charge: 2, time: 3 }
+import ./helpers { damage_in, plain, pulse, record_of }
 
 // Two boards each send 4 readings. The directory ends at byte 80, and the record at 144.
-fn record_for(event: u32) -> List<u8> {
-  var builder = Builder.new(List.filled(2, Board { counter_bits: 32, max_readings: 4 }))
-  builder.open(event)
-  for board in u16(0)..2 {
-    _ = builder.add(Fragment.encode(board, event, :little, [pulse; 4]))
-  }
-
-  record = builder.finish(event) else panic("the event is open")
-  record.bytes
+fn record_for(event: u8) -> List<u8> {
+  fragments = [u16(0), 1].map(board => Fragment.encode(board, event, :little, [pulse; 4]))
+  record_of([plain, plain], event, fragments)
 }
 
 fn three_records() -> List<u8> { record_for(1) + record_for(2) + record_for(3) }
@@ -24,11 +17,6 @@ fn with_flipped_size(bit: Size) -> List<u8> {
   var bytes = three_records()
   bytes[16 + bit / 8] ^= u8(1) << (bit % 8)
   bytes
-}
-
-fn damage_in(bytes: [u8]) -> Damage? {
-  _ = RecordView.parse(bytes) catch damage { return damage }
-  none
 }
 
 test "a damaged size is a bad directory as soon as the directory is all there" {
@@ -84,19 +72,16 @@ fn any_record(edit rng: Rng) -> List<u8> {
   time: u64? = if rng.chance(0.7) { 1000 } else { none }
   stamp = if rng.chance(0.5) { time } else { none }
   clock = stamp.map(_ => BoardClock { delay: 0, tolerance: 0 })
-  board_count = rng.between(1, 5)
-  var builder =
-    Builder.new(List.filled(board_count, Board { counter_bits: 8, max_readings: 3, clock }))
-  builder.open(7, time)
-  for board in 0..board_count {
+  boards = List.filled(rng.between(1, 5), Board { ..plain, clock })
+  var fragments = List<List<u8>>()
+  for board in 0..boards.size {
     readings = List.filled(rng.below(4), pulse)
     if rng.chance(0.8) {
-      _ = builder.add(Fragment.encode(u16(board), 7, :big, readings, stamp))
+      fragments.push(Fragment.encode(u16(board), 7, :big, readings, stamp))
     }
   }
 
-  record = builder.finish(7) else panic("the event is open")
-  record.bytes
+  record_of(boards, 7, fragments, time)
 }
 
 test "wherever a writer crashes, it keeps just its whole records" (seed: u64) {

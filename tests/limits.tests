@@ -1,17 +1,8 @@
 // Worked cases for changing a limit. Board 0 has a clock and board 1 has none, and each starts with
-// a limit of 4 readings.
+// a limit of 4 readings. An event's time is 1,000 times its number.
 
-import eventrecords { Board, BoardClock, Builder, Fragment, Placed, Reading, Record }
-
-fn builder_with(events: [u64]) -> Builder {
-  var builder = Builder.new([
-    Board { counter_bits: 8, max_readings: 4, clock: BoardClock { delay: 10, tolerance: 5 } },
-    Board { counter_bits: 8, max_readings: 4 },
-  ])
-
-  for event in events { trigger(edit builder, event) }
-  builder
-}
+import eventrecords { Builder, Fragment, Placed, Reading, Record }
+import ./helpers { builder_with }
 
 fn pulses(board: u16, count: Size) -> List<Reading> {
   List.filled_by(count, index => Reading { channel: board, charge: 120, time: u32(index) })
@@ -54,7 +45,7 @@ test "a higher limit lets larger fragments in, for just that board" {
 }
 
 test "a lower limit holds at once, and what has landed stays" {
-  var builder = builder_with([1, 2])
+  var builder = builder_with([(1, 1000), (2, 2000)])
   expect send(edit builder, 1, 1, count: 4).event == 1
   builder.set_max_readings(1, 2)
   expect builder.block_size == 160
@@ -78,7 +69,7 @@ test "a board with a limit of 0 can still be dark" {
 }
 
 test "an unknown board is refused, and the same limit is allowed" {
-  var builder = builder_with([1])
+  var builder = builder_with([(1, 1000)])
   expect builder.set_max_readings(2, 9) fails :unknown_board
   expect has_limits(builder, 4, 4) and builder.block_size == 176 and builder.open_events == [1]
   expect builder.max_readings(2) is none
@@ -89,7 +80,7 @@ test "an unknown board is refused, and the same limit is allowed" {
 }
 
 test "a resync stands, and a smaller block can be recycled" {
-  var builder = builder_with([1])
+  var builder = builder_with([(1, 1000)])
   builder.resync(0, 100, 1)
   builder.set_max_readings(0, 6)
   expect send(edit builder, 0, 1, count: 2, counter: 100).event == 1
@@ -114,7 +105,7 @@ test "the highest limit can be set and taken back" {
 }
 
 test "an event that has readings has no room for more than it reserved" {
-  var builder = builder_with([1])
+  var builder = builder_with([(1, 1000)])
   _ = send(edit builder, 1, 1, count: each(1, 4))
   builder.set_max_readings(0, 7)
   expect send(edit builder, 0, 1, count: 8) fails :too_many_readings
@@ -124,7 +115,7 @@ test "an event that has readings has no room for more than it reserved" {
 }
 
 test "a higher limit reaches an open event that has no readings, whichever board is first" {
-  var builder = builder_with([1])
+  var builder = builder_with([(1, 1000)])
   builder.set_max_readings(0, 7)
   for board in each([u16(0), 1], [u16(1), 0]) {
     expect send(edit builder, board, 1, count: if board == 0 { 7 } else { 4 }).event == 1
@@ -135,7 +126,7 @@ test "a higher limit reaches an open event that has no readings, whichever board
 }
 
 test "a dark board doesn't stop an event from growing, and keeps its stamp" {
-  var builder = builder_with([1])
+  var builder = builder_with([(1, 1000)])
   _ = send(edit builder, 0, 1, count: 0)
   builder.set_max_readings(1, 1000)
   expect send(edit builder, 1, 1, count: 1000).is_complete
@@ -144,7 +135,7 @@ test "a dark board doesn't stop an event from growing, and keeps its stamp" {
 }
 
 test "setting a limit reserves nothing, so the highest can be set with events open" {
-  var builder = builder_with([1, 2])
+  var builder = builder_with([(1, 1000), (2, 2000)])
   _ = send(edit builder, 0, 1, count: 4)
   builder.set_max_readings(1, u32.max_value())
   expect send(edit builder, 1, 1, count: 4).is_complete
@@ -153,7 +144,7 @@ test "setting a limit reserves nothing, so the highest can be set with events op
 }
 
 test "an event keeps its room while a limit is lowered and restored" {
-  var builder = builder_with([1])
+  var builder = builder_with([(1, 1000)])
   builder.set_max_readings(0, 0)
   builder.set_max_readings(1, each(4, 6))
   _ = send(edit builder, 1, 1, count: 4)
