@@ -1,10 +1,10 @@
-// Worked cases for a detector in which board 0 has a clock, and board 1 has none.
+// Worked cases for clocks. Unless a test says otherwise, board 0 has one and board 1 has none.
 
 import codec
 import eventrecords {
-  Board, BoardClock, Builder, Fragment, OutOfOrder, Placed, Readings, Record, RecordView,
+  BadTime, Board, BoardClock, Builder, Fragment, OutOfOrder, Placed, Readings, Record, RecordView,
 }
-import ./helpers { builder_with, plain, pulse }
+import ./helpers { builder_with, clocked, plain, pulse }
 
 const last_tick = u64.max_value()
 
@@ -125,6 +125,23 @@ test "a healthy board looks out of step if its stamp fits two triggers, and its 
   expect builder.add(stamped(12, 1014)).event == 12
 }
 
+// README.md warns of this.
+test "a board that missed a trigger lands one event early if its stamp fits both" {
+  var builder = builder_with([(1, 1000), (2, 1004)], [clocked])
+  expect builder.add(stamped(1, 1016)) fails reason
+    and "{reason}" == "board 0 is out of step: it shows 1 for event 2"
+  expect builder.add(stamped(1, 1014)).event == 1
+}
+
+test "a time that's far too high shuts out later events, but not those that are open" {
+  var builder = builder_with([(1, 1000), (2, 2000 + (1 << 40))], [clocked])
+  expect builder.finish(2) is not none
+  expect builder.open(3, time: 3000) fails BadTime(refusal)
+    and "{refusal}" == "a new event's time has to be later than 1099511629776"
+  expect builder.add(stamped(3, 3010)) fails reason and "{reason}" == "the stamp fits no open event"
+  expect builder.add(stamped(1, 1010)) == Placed { event: 1, is_complete: true }
+}
+
 test "an event needs a time that rises, and its number is checked first" {
   var builder = builder_with([(5, 1000)])
   expect builder.open(6) fails :missing
@@ -214,4 +231,34 @@ test "a board without a clock is matched by its own counter, beside a shorter on
   expect builder.add(Fragment.encode(1, 5, :big, [])) fails :no_open_event
   expect builder.add(Fragment.encode(0, 1, :big, [], stamp: 3010))
     == Placed { event: 3, is_complete: true }
+}
+
+test "each board is matched by its own counter as events finish, with a clock or without" {
+  clock = BoardClock { delay: 0, tolerance: 5000 }
+  var builder = builder_with(
+    [(1, 1000), (2, 2000), (3, 3000), (17, 4000)],
+    [
+      Board { ..plain, counter_bits: 1, clock },
+      Board { ..plain, counter_bits: 8, clock },
+      Board { ..plain, counter_bits: 4 },
+    ],
+  )
+
+  from_first = Fragment.encode(0, 1, :big, [], stamp: 2000)
+  from_second = Fragment.encode(1, 3, :big, [], stamp: 2000)
+  from_third = Fragment.encode(2, 1, :big, [])
+  expect builder.add(from_first) fails reason
+    and "{reason}" == "the counter could mean event 1 or event 3"
+  expect builder.add(from_second).event == 3
+  expect builder.add(from_third) fails :ambiguous(1, 17)
+
+  _ = builder.finish(1)
+  expect builder.add(from_first) fails :ambiguous(3, 17)
+
+  _ = builder.finish(3)
+  expect builder.add(from_first).event == 17
+  expect builder.add(Fragment.encode(1, 17, :big, [], stamp: 2000)).event == 17
+  expect builder.add(from_third) == Placed { event: 17, is_complete: true }
+  expect builder.add(from_second) fails fault
+    and "{fault}" == "board 1 is out of step: it shows 3 for one of several events"
 }

@@ -2,7 +2,7 @@
 
 import eventrecords { Board, BoardClock, Fragment, RecordView }
 import random { Rng }
-import ./helpers { damage_in, plain, pulse, record_of }
+import ./helpers { clocked, damage_in, plain, pulse, record_of }
 
 // Two boards each send 4 readings. The directory ends at byte 80, and the record at 144.
 fn record_for(event: u8) -> List<u8> {
@@ -34,6 +34,46 @@ test "no flipped bit in a size makes a whole record look cut short" {
 test "any beginning of a good record is cut short" {
   bytes = three_records()
   for size in 0..144 { expect damage_in(bytes[..size]) == :truncated }
+}
+
+test "a record's kind can change unnoticed to one with a time, but not to one with stamps" {
+  var bytes = record_for(1)
+  expect bytes.size == 144
+  bytes[..4].copy_from("EVT2")
+  (view, _) = RecordView.parse(bytes)
+  expect view.time() == 0
+  for board in 0..2 {
+    expect view.readout(board) is :lit(readings) and readings.list() == [pulse; 4]
+  }
+
+  bytes[..4].copy_from("EVS3")
+  expect damage_in(bytes) == :bad_directory
+}
+
+test "a damaged bitmap is only named once the record is all there" {
+  var bytes = record_for(1)
+  bytes[32] = 1
+  expect damage_in(bytes) == :bad_bitmap and damage_in(bytes[..143]) == :truncated
+}
+
+test "a damaged offset is named as soon as the directory is all there" {
+  var bytes = record_for(1)
+  bytes[48] = 96
+  expect damage_in(bytes[..79]) == :truncated and damage_in(bytes[..80]) == :bad_directory
+}
+
+// The directory ends at byte 80, and the stamps at 112.
+test "a damaged size is named without waiting for the stamps" {
+  fragments = [
+    Fragment.encode(0, 1, :little, [pulse; 4], stamp: 1010),
+    Fragment.encode(1, 1, :little, [pulse; 4]),
+  ]
+
+  var bytes = record_of([clocked, plain], 1, fragments, time: 1000)
+  expect bytes.size == 176 and damage_in(bytes[..each(80, 111)]) == :truncated
+  bytes[18] ^= 1
+  expect damage_in(bytes[..79]) == :truncated
+  expect damage_in(bytes[..each(80, 111, 176)]) == :bad_directory
 }
 
 test "a torn record reads as good if another is saved straight after it" {

@@ -1,8 +1,8 @@
-// Worked cases for changing a limit. Board 0 has a clock and board 1 has none, and each starts with
-// a limit of 4 readings. An event's time is 1,000 times its number.
+// Worked cases for changing a limit. Unless a test says otherwise, board 0 has a clock and board 1
+// has none, and each starts with a limit of 4 readings. An event's time is 1,000 times its number.
 
 import eventrecords { Builder, Fragment, Placed, Reading, Record }
-import ./helpers { builder_with }
+import ./helpers { builder_with, plain }
 
 fn pulses(board: u16, count: Size) -> List<Reading> {
   List.filled_by(count, index => Reading { channel: board, charge: 120, time: u32(index) })
@@ -160,4 +160,60 @@ test "an odd limit's padding is room for one more reading" {
   builder.set_max_readings(0, 5)
   expect send(edit builder, 0, 1, count: 5) fails :no_room(1)
   expect send(edit builder, 0, 1, count: 4).is_complete
+}
+
+// In the rest of these, neither board has a clock, and the events have no times.
+fn send_unstamped(edit builder: Builder, board: u16, event: u8, count: Size) -> Placed {
+  builder.add(Fragment.encode(board, event, :big, pulses(board, count)))
+}
+
+test "a raised limit treats event 0 as it does any other" {
+  var builder = Builder.new([plain, plain])
+  builder.open(0)
+  builder.set_max_readings(0, 7)
+  expect send_unstamped(edit builder, 0, 0, count: 7) == Placed { event: 0, is_complete: false }
+
+  builder.set_max_readings(1, 6)
+  expect send_unstamped(edit builder, 1, 0, count: 6) fails reason
+    and "{reason}" == "event 0 only has room for the board's earlier max_readings"
+  expect send_unstamped(edit builder, 1, 0, count: 4).is_complete
+  expect (try builder.finish(0)).bytes.size == 176
+}
+
+test "each event has its own room after a limit is raised twice" {
+  var builder = Builder.new([plain, plain])
+  builder.open(1)
+  builder.set_max_readings(0, 6)
+  for event in u64(2)..=3 { builder.open(event) }
+  expect send_unstamped(edit builder, 1, 2, count: 1).event == 2
+
+  builder.set_max_readings(0, 10)
+  expect send_unstamped(edit builder, 0, 1, count: 10).event == 1
+  expect send_unstamped(edit builder, 0, 3, count: 10).event == 3
+  expect send_unstamped(edit builder, 0, 2, count: 7) fails :no_room(2)
+  expect send_unstamped(edit builder, 0, 2, count: 6) == Placed { event: 2, is_complete: true }
+  for (event, size) in [(u64(1), 160), (2, 144), (3, 160)] {
+    expect (try builder.finish(event)).bytes.size == size
+  }
+}
+
+test "another board's reading stops an event from growing" {
+  var builder = Builder.new([plain, plain])
+  builder.open(1)
+  expect send_unstamped(edit builder, 1, 1, count: 1).event == 1
+  builder.set_max_readings(0, 7)
+  expect send_unstamped(edit builder, 0, 1, count: 7) fails :no_room(1)
+  record = try builder.finish(1)
+  expect record.bytes.size == 96 and record.view().missing_boards() == [0]
+}
+
+test "a reading that's rejected doesn't stop an event from growing" {
+  var builder = Builder.new([plain, plain])
+  builder.open(1)
+  builder.set_max_readings(1, 0)
+  expect send_unstamped(edit builder, 1, 1, count: 1) fails :too_many_readings
+  builder.set_max_readings(0, 7)
+  expect send_unstamped(edit builder, 0, 1, count: 7).event == 1
+  record = try builder.finish(1)
+  expect record.bytes.size == 144 and record.view().missing_boards() == [1]
 }
