@@ -10,6 +10,7 @@ import ./src/clock
 import ./src/fragment
 import ./src/readings
 import ./src/record
+import ./src/refusals
 import ./src/rejection
 
 // What boards send.
@@ -22,10 +23,10 @@ pub type Builder = builder.Builder
 pub type Board = builder.Board
 pub type BoardClock = clock.BoardClock
 pub type CounterBits = builder.CounterBits
-pub type OutOfOrder = builder.OutOfOrder
-pub type BadTime = builder.BadTime
-pub type BadResync = builder.BadResync
-pub type BadLimit = builder.BadLimit
+pub type OutOfOrder = refusals.OutOfOrder
+pub type BadTime = refusals.BadTime
+pub type BadResync = refusals.BadResync
+pub type BadLimit = refusals.BadLimit
 pub type Placed = builder.Placed
 pub type Rejection = rejection.Rejection
 

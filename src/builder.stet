@@ -1,6 +1,6 @@
 // Decides which event each fragment belongs to.
 
-part endings, stamped, proofs/counters
+part board, endings, stamped, proofs/counters
 
 must not panic
 
@@ -8,82 +8,12 @@ import ./clock { BoardClock, is_rising }
 import ./fragment { Fragment }
 import ./readings { ByteOrder }
 import ./record { Draft, Record, fits_largest_record, largest_record, max_boards, size_with }
+import ./refusals { BadLimit, BadResync, BadTime, OutOfOrder }
 import ./rejection { Rejection }
 import ./resyncs { Resyncs }
 
-pub type CounterBits = Int where 1 <= it <= 32
-
-// A board's counter is the lowest counter_bits of the event's number. Every event reserves room for
-// each board's max_readings, so a noisy board can't crowd out another. A board stamps its fragments
-// if it has a clock.
-pub data Board { counter_bits: CounterBits, max_readings: u32, clock: BoardClock? = none }
-
-// Returns what this board's counter shows for an event, if it has never been resynced.
-pub fn Board.counter_for(self, event: u64) -> u32 {
-  claim could_mean(self, result, event)
-
-  u32(low_bits(event, @counter_bits))
-}
-
-spec fn could_mean(board: Board, counter: u32, event: u64) -> Bool {
-  event % (u64(1) << board.counter_bits) == counter
-}
-
-spec fn Board.confuses(self, event: u64, other: u64) -> Bool {
-  low_bits(event, @counter_bits) == low_bits(other, @counter_bits)
-}
-
-fn low_bits(number: u64, bits: CounterBits) -> u64 {
-  claim result == number % (u64(1) << bits)
-
-  number & ((u64(1) << bits) - 1)
-}
-
-proof fn fewer_bits_agree(number: u64, fewer: CounterBits, more: CounterBits) {
-  require fewer <= more
-
-  claim low_bits(low_bits(number, more), fewer) == low_bits(number, fewer) by bits
-}
-
 // An event is complete once every board has reported.
 pub data Placed { event: u64, is_complete: Bool }
-
-pub data OutOfOrder { last_opened: u64 }
-
-OutOfOrder is Shown {
-  fn text(self) -> Text { "a new event's number has to be higher than {@last_opened}" }
-}
-
-// Why an event's time was refused. `not_after` has the last time that was given.
-pub type BadTime = missing | not_after(u64)
-
-BadTime is Shown {
-  fn text(self) -> Text {
-    match self {
-      :missing => "a new event needs a time, since a board has a clock"
-      :not_after(last) => "a new event's time has to be later than {last}"
-    }
-  }
-}
-
-pub type BadResync = unknown_board | no_clock | counter_too_wide | event_not_open
-
-BadResync is Shown {
-  fn text(self) -> Text {
-    match self {
-      :unknown_board => "the detector has no such board"
-      :no_clock => "only a board with a clock can be resynced"
-      :counter_too_wide => "the counter doesn't fit in the board's counter_bits"
-      :event_not_open => "the event isn't open"
-    }
-  }
-}
-
-pub type BadLimit = unknown_board
-
-BadLimit is Shown {
-  fn text(self) -> Text { "the detector has no such board" }
-}
 
 // It's unique because a copy could put a fragment in a second record.
 pub unique type Builder {
@@ -203,24 +133,6 @@ pub unique type Builder {
   }
 
 spec fn limits_of(boards: [Board]) -> [u32] { boards.map(board => board.max_readings) }
-
-// Whether this is the narrowest counter of the boards with clocks, or of those without. If there
-// are no such boards, it's the widest that a counter can be.
-spec fn is_narrowest(bits: CounterBits, boards: [Board], with_clock: Bool) -> Bool {
-  (every board in boards {
-    if (board.clock is not none) == with_clock { bits <= board.counter_bits }
-  })
-    and (bits == 32 or any board in boards {
-      (board.clock is not none) == with_clock and bits == board.counter_bits
-    })
-}
-
-fn narrowest_counter(boards: [Board], with_clock: Bool) -> CounterBits {
-  claim is_narrowest(result, boards, with_clock)
-
-  alike = boards.filter(board => (board.clock is not none) == with_clock)
-  alike.min_by(board => board.counter_bits)?.counter_bits else 32
-}
 
 spec fn may_share_bucket(boards: [Board], event: u64, other: u64) -> Bool {
   any board in boards {

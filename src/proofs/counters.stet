@@ -2,6 +2,12 @@
 
 part of builder
 
+proof fn fewer_bits_agree(number: u64, fewer: CounterBits, more: CounterBits) {
+  require fewer <= more
+
+  claim low_bits(low_bits(number, more), fewer) == low_bits(number, fewer) by bits
+}
+
 // A shifted counter shows a value for just the numbers that end in the value minus the shift.
 proof fn shift_moves_ending(event: u64, shift: u32, counter: u32, bits: CounterBits) {
   require counter < 1 << bits
