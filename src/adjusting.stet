@@ -47,9 +47,7 @@ pub fn Builder.resync(edit self, board: u16, counter: u32, event: u64) fails Bad
   sender = @boards.get(board) else fail :unknown_board
   if sender.clock is none { fail :no_clock }
   if sender.counter_for(counter) != counter { fail :counter_too_wide }
-  if @open_events.get(@open_events.partition_point(other => other < event)) != event {
-    fail :event_not_open
-  }
+  if @open_events.get(count_before(@open_events, event)) != event { fail :event_not_open }
 
   @resyncs[board].add(event, sender.counter_for(u64(counter) -% event), @open_events)
   prove every later: u64 {

@@ -1,7 +1,7 @@
 // Keeps the open events, from `open` to `finish`. placing.stet takes a fragment to its event,
 // adjusting.stet has resyncs and limits, and rules.stet defines the terms that claims use.
 
-part adjusting, board, endings, placing, rules, stamped, unstamped, proofs/counters
+part adjusting, board, groups, placing, rules, stamped, unstamped, proofs/counters
 
 must not panic
 
@@ -29,20 +29,20 @@ pub unique type Builder {
   last_time: u64? = none,
   // Events after this one were opened since any limit rose, and so have room for the current ones.
   newest_at_raise: u64 = 0,
-  // The open events, by what the narrowest counter without a clock shows for them. Every event that
-  // an unstamped fragment could mean is in one bucket, and is usually alone there.
-  buckets: Map<u64, List<Draft>> = Map(),
-  bucket_bits: CounterBits,
-  // Their numbers, by what the narrowest counter with a clock shows. It's empty if there's none.
-  endings: Endings,
+  // The open events' drafts, grouped by the narrowest counter of the boards without clocks. An
+  // unstamped fragment walks through its group, so its event is usually alone there.
+  unclocked_groups: Groups<Draft>,
+  // Their numbers again, grouped by the narrowest counter of the boards with clocks, which mustn't
+  // crowd the groups above. It's empty if no board has a clock.
+  clocked_groups: Groups<u64>,
   spares: List<Record> = [],
 }
   claim 1 <= @boards.size <= max_boards
   claim every method except [set_max_readings] { @boards == old @boards }
-  claim is_narrowest(@bucket_bits, @boards, with_clock: false)
-  claim is_narrowest(@endings.bits, @boards, with_clock: true)
+  claim is_narrowest(@unclocked_groups.bits, @boards, with_clock: false)
+  claim is_narrowest(@clocked_groups.bits, @boards, with_clock: true)
   claim every event: u64 {
-    @endings.has(event) == (@has_clocks and @open_events.has(event))
+    @clocked_groups.has(event) == (@has_clocks and @open_events.has(event))
   }
 
   claim every event in @open_events { @last_opened is some(last) and event <= last }
@@ -87,35 +87,24 @@ pub unique type Builder {
     }
   }
 
-  // Each open event has exactly one draft, which is in its own bucket.
-  claim every event in @open_events {
-    @buckets.get(low_bits(event, @bucket_bits)) is some(bucket)
-      and any draft in bucket { draft.event == event }
-  }
-
-  claim every key, bucket in @buckets {
-    every at, draft in bucket {
-      low_bits(draft.event, @bucket_bits) == key
-        and @open_events.has(draft.event)
-        and draft.board_count() == @boards.size
-        and draft.with_stamps == @has_clocks
-        and every earlier in 0..at { bucket[earlier].event < draft.event }
+  // Each open event has exactly one draft.
+  claim every event: u64 { @unclocked_groups.has(event) == @open_events.has(event) }
+  claim every _, group in @unclocked_groups.by_ending {
+    every draft in group {
+      draft.board_count() == @boards.size and draft.with_stamps == @has_clocks
     }
   }
-
-  // A finished event leaves no bucket behind, or a long run would fill memory with them.
-  claim every _, bucket in @buckets { not bucket.is_empty() }
 
   // Finding an event never means searching others, unless some board can't tell them apart. A board
   // with a clock never makes one without a clock search.
-  claim every _, bucket in @buckets {
-    every draft in bucket {
-      every other in bucket { may_share_bucket(@boards, draft.event, other.event) }
+  claim every _, group in @unclocked_groups.by_ending {
+    every draft in group {
+      every other in group { may_share_group(@boards, draft.event, other.event) }
     }
   }
 
-  claim every _, bucket in @buckets {
-    every draft in bucket {
+  claim every _, group in @unclocked_groups.by_ending {
+    every draft in group {
       draft.event <= @newest_at_raise
         or every number, board in @boards { board.max_readings <= draft.limits.value[number] }
     }
@@ -124,8 +113,8 @@ pub unique type Builder {
   // No block outgrows the room that's reserved for it, which would copy its payloads again.
   claim @limits.value == limits_of(@boards)
   claim @block_size == size_with(limits_of(@boards), @has_clocks)
-  claim every _, bucket in @buckets {
-    every draft in bucket {
+  claim every _, group in @unclocked_groups.by_ending {
+    every draft in group {
       draft.is_within_limits() and draft.size() <= draft.capacity()
     }
   }
@@ -150,8 +139,8 @@ pub fn Builder.new(boards: [Board]) -> Builder {
     has_clocks,
     resyncs: List.filled(boards.size, Resyncs.new()),
     block_size: largest_record(limits.value, has_clocks),
-    bucket_bits: narrowest_counter(boards, with_clock: false),
-    endings: Endings { bits: narrowest_counter(boards, with_clock: true) },
+    unclocked_groups: Groups { bits: narrowest_counter(boards, with_clock: false) },
+    clocked_groups: Groups { bits: narrowest_counter(boards, with_clock: true) },
   }
 }
 
@@ -195,17 +184,12 @@ pub fn Builder.open(edit self, event: u64, time: u64? = none) fails OutOfOrder |
   after_raise = @newest_at_raise > 0
   draft = Draft.new(event, @limits, @block_size, @spares.pop(), time, @has_clocks, after_raise)
   proof fits_largest_record(draft)
-  proof narrowest_confuses(@boards, @bucket_bits)
-  @buckets.get_or_insert(@bucket_of(event), []).push(draft)
-  prove find_draft(@buckets, @bucket_bits, event) is some(found) and found.time == time
-  prove every other in @open_events {
-    identical(find_draft(@buckets, @bucket_bits, other), (old self).draft(other))
-  }
-
+  proof narrowest_confuses(@boards, @unclocked_groups.bits)
+  @unclocked_groups.push(draft)
   @open_events.push(event)
   if @has_clocks and time is some(ticks) {
     @open_times.push(ticks)
-    @endings.push(event)
+    @clocked_groups.push(event)
   }
 
   @last_opened = event
@@ -232,17 +216,13 @@ pub fn Builder.finish(edit self, event: u64) -> Record? {
 
   claim every other in @open_events { identical(@draft(other), (old self).draft(other)) }
 
-  key = @bucket_of(event)
-  edit bucket = @buckets.get(key) else return none
-  draft = bucket.remove(try bucket.find_where(each => each.event == event))
-  if bucket.is_empty() { @buckets.swap_remove(key) }
-
-  position = @open_events.partition_point(other => other < event)
+  draft = try @unclocked_groups.remove(event)
+  position = count_before(@open_events, event)
   prove @open_events.get(position) == event  // The list is sorted, and it has the event.
   @open_events.remove(position)
   if @has_clocks {
     @open_times.remove(position)
-    @endings.remove(event)
+    _ = @clocked_groups.remove(event)
   }
 
   draft.finish()
@@ -255,5 +235,3 @@ pub fn Builder.recycle(edit self, take record: Record) {
 
   @spares.push(record)
 }
-
-fn Builder.bucket_of(self, number: u64) -> u64 { low_bits(number, @bucket_bits) }

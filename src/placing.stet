@@ -55,10 +55,10 @@ pub inline fn Builder.place(edit self, fragment: Fragment) -> Placed fails Rejec
     if @boards.get(fragment.board) is some(sender)
         and sender.clock is none
         and could_mean(sender, fragment.counter, event) {
-      @bucket_of(event) == @bucket_of(fragment.counter)
+      low_bits(event, @unclocked_groups.bits) == low_bits(fragment.counter, @unclocked_groups.bits)
     }
   } by {
-    fewer_bits_agree(event, @bucket_bits, @boards[fragment.board].counter_bits)
+    fewer_bits_agree(event, @unclocked_groups.bits, @boards[fragment.board].counter_bits)
   }
 
   board = @boards.get(fragment.board) else fail :unknown_board
@@ -72,14 +72,17 @@ pub inline fn Builder.place(edit self, fragment: Fragment) -> Placed fails Rejec
     stamped_event = @find_stamped(fragment, clock, stamp)
   }
 
-  edit bucket =
-    @buckets.get(@bucket_of(stamped_event else fragment.counter)) else fail :no_open_event
+  // Only the last bits of the event's number are needed to find its group, and an unstamped
+  // fragment's counter has those. A stamped one's may not, since it can be narrower or resynced.
+  // Both kinds share one lookup because `add` is slower with two.
+  ending = stamped_event else fragment.counter
+  edit group = @unclocked_groups.ending_like(ending) else fail :no_open_event
   at = match stamped_event {
-    some(event) => count_before(bucket, event)
-    none => find_only_match(bucket, board, fragment.counter)
+    some(event) => count_before(group, event)
+    none => find_only_match(group, board, fragment.counter)
   }
 
-  edit draft = bucket[at]
+  edit draft = group[at]
   if not draft.is_missing(fragment.board) { fail :duplicate(draft.event) }
 
   // `add` is slower if these two share one call of `land`.

@@ -4,7 +4,7 @@ part of builder
 
 spec fn limits_of(boards: [Board]) -> [u32] { boards.map(board => board.max_readings) }
 
-spec fn may_share_bucket(boards: [Board], event: u64, other: u64) -> Bool {
+spec fn may_share_group(boards: [Board], event: u64, other: u64) -> Bool {
   any board in boards {
     board.confuses(event, other)
       and (board.clock is none or every peer in boards { peer.clock is not none })
@@ -36,11 +36,7 @@ spec fn Builder.expected(self, board: u16, event: u64) -> Int {
 
 spec fn Builder.time_of(self, event: u64) -> u64? { (try @draft(event)).time }
 
-spec fn Builder.draft(self, event: u64) -> Draft? { find_draft(@buckets, @bucket_bits, event) }
-
-spec fn find_draft(buckets: Map<u64, List<Draft>>, bits: CounterBits, event: u64) -> Draft? {
-  (try buckets.get(low_bits(event, bits))).first_where(draft => draft.event == event)
-}
+spec fn Builder.draft(self, event: u64) -> Draft? { @unclocked_groups.find(event) }
 
 // Whether a fragment suits its board, and has an empty place in an event. It's never a guess: that
 // event is the only open one that it could mean.

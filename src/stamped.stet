@@ -74,19 +74,57 @@ fn Builder.first_showing(self, number: u16, counter: u32, first: u64, last: u64)
       shift_moves_ending(event, resyncs.shift_for(start), counter, board.counter_bits)
     }
 
-    if @endings.first_ending_in(board, ending, start, end) is some(event) { return event }
+    if first_ending_in(@clocked_groups, board, ending, start, end) is some(event) { return event }
     if end == last { return none }
     start = end + 1
   }
 }
 
-fn count_before(bucket: [Draft], event: u64) -> Size {
-  proved require every later in 0..bucket.size {
-    every earlier in 0..later { bucket[earlier].event < bucket[later].event }
+// Returns the oldest event in first..=last whose number ends in a counter's bits.
+fn first_ending_in(groups: Groups<u64>, board: Board, ending: u32, first: u64, last: u64) -> u64? {
+  proved require groups.bits <= board.counter_bits and ending < 1 << board.counter_bits
+
+  claim if result is some(found) {
+    groups.has(found) and first <= found <= last and could_mean(board, ending, found)
   }
 
-  claim result <= bucket.size
-  claim every at, draft in bucket { (draft.event < event) == (at < result) }
+  claim every event: u64 {
+    if groups.has(event) and first <= event <= last and could_mean(board, ending, event) {
+      result is some(found) and found <= event
+    }
+  }
 
-  bucket.partition_point(draft => draft.event < event)
+  prove every event: u64 {
+    if could_mean(board, ending, event) {
+      low_bits(event, groups.bits) == low_bits(ending, groups.bits)
+    }
+  } by {
+    fewer_bits_agree(event, groups.bits, board.counter_bits)
+  }
+
+  group = try groups.ending_like(ending)
+  var at = count_before(group, first)
+  while at < group.size and group[at] <= last {
+    invariant every later in at..group.size { group[later] >= first }
+    invariant every done in 0..at {
+      group[done] < first or not could_mean(board, ending, group[done])
+    }
+
+    decreases group.size - at
+
+    // No number before event + gap has this ending.
+    event = group[at]
+    gap = board.counter_for(u64(ending) -% event)
+    proof gap_skips_no_ending(event, event, ending, board.counter_bits)
+    prove every later: u64 {
+      if later >= event and could_mean(board, ending, later) { later >= event + gap }
+    } by {
+      gap_skips_no_ending(event, later, ending, board.counter_bits)
+    }
+
+    if gap == 0 { return event }
+    at = count_before(group, try event.checked_add(gap))
+  }
+
+  none
 }

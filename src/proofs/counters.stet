@@ -33,13 +33,13 @@ proof fn gap_skips_no_ending(event: u64, later: u64, ending: u32, bits: CounterB
   claim if later >= event and low_bits(later, bits) == ending { later >= event + gap } by bits
 }
 
-// Events whose numbers end in the same bucket_bits look the same to a board that sets those bits.
+// Events whose numbers end in the same bits look the same to a board that sets those bits.
 proof fn narrowest_confuses(boards: [Board], bits: CounterBits) {
   require boards.size > 0, is_narrowest(bits, boards, with_clock: false)
 
   claim every event: u64 {
     every other: u64 {
-      if low_bits(event, bits) == low_bits(other, bits) { may_share_bucket(boards, event, other) }
+      if low_bits(event, bits) == low_bits(other, bits) { may_share_group(boards, event, other) }
     }
   } by {
     fewer_bits_agree(event, boards[0].counter_bits, 32)
