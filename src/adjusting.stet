@@ -85,7 +85,10 @@ pub fn Builder.set_max_readings(edit self, board: u16, max_readings: u32) fails 
     limits: @limits,
     block_size: @block_size,
     newest_at_raise: @newest_at_raise,
+    pool: @pool,
   })
+
+  claim identical(@pool.spares, (old @pool).spares)
 
   // Another board's fragment would land where it would have, or be rejected for the same reason.
   claim every fragment: Fragment {
@@ -100,7 +103,13 @@ pub fn Builder.set_max_readings(edit self, board: u16, max_readings: u32) fails 
   }
 
   edit changed = @boards.get(board) else fail :unknown_board
-  if max_readings > changed.max_readings { @newest_at_raise = @last_opened else 0 }
+
+  // A raise before the first event outgrows nothing.
+  if max_readings > changed.max_readings and @last_opened is not none {
+    @newest_at_raise = @last_opened
+    @pool.start_adding_headroom()
+  }
+
   changed.max_readings = max_readings
   @limits.edit_value(limits => { limits[board] = max_readings })
   @block_size = largest_record(@limits.value, @has_clocks)

@@ -8,7 +8,9 @@ must not panic
 import ./clock { BoardClock, is_rising }
 import ./fragment { Fragment }
 import ./readings { ByteOrder }
-import ./record { Draft, Record, fits_largest_record, largest_record, max_boards, size_with }
+import ./record {
+  BlockPool, Draft, Record, fits_largest_record, largest_record, max_boards, size_with,
+}
 import ./refusals { BadLimit, BadResync, BadTime, OutOfOrder }
 import ./rejection { Rejection }
 import ./resyncs { Resyncs }
@@ -27,15 +29,16 @@ pub unique type Builder {
   open_times: List<u64> = [],
   last_opened: u64? = none,
   last_time: u64? = none,
-  // Events after this one were opened since any limit rose, and so have room for the current ones.
-  newest_at_raise: u64 = 0,
+  // What last_opened was when a limit last rose. Only the events up to it can lack room for the
+  // current limits.
+  newest_at_raise: u64? = none,
   // The open events' drafts, grouped by the narrowest counter of the boards without clocks. An
   // unstamped fragment walks through its group, so its event is usually alone there.
   unclocked_groups: Groups<Draft>,
   // Their numbers again, grouped by the narrowest counter of the boards with clocks, which mustn't
   // crowd the groups above. It's empty if no board has a clock.
   clocked_groups: Groups<u64>,
-  spares: List<Record> = [],
+  pool: BlockPool = BlockPool.new(),
 }
   claim 1 <= @boards.size <= max_boards
   claim every method except [set_max_readings] { @boards == old @boards }
@@ -105,7 +108,7 @@ pub unique type Builder {
 
   claim every _, group in @unclocked_groups.by_ending {
     every draft in group {
-      draft.event <= @newest_at_raise
+      (@newest_at_raise is some(newest) and draft.event <= newest)
         or every number, board in @boards { board.max_readings <= draft.limits.value[number] }
     }
   }
@@ -181,8 +184,7 @@ pub fn Builder.open(edit self, event: u64, time: u64? = none) fails OutOfOrder |
     fail BadTime.not_after(last)
   }
 
-  after_raise = @newest_at_raise > 0
-  draft = Draft.new(event, @limits, @block_size, @spares.pop(), time, @has_clocks, after_raise)
+  draft = Draft.new(event, @limits, @block_size, edit @pool, time, @has_clocks)
   proof fits_largest_record(draft)
   proof narrowest_confuses(@boards, @unclocked_groups.bits)
   @unclocked_groups.push(draft)
@@ -231,7 +233,7 @@ pub fn Builder.finish(edit self, event: u64) -> Record? {
 // Lets a later event use a record's memory. That's optional, but a large block is slow to get from
 // the operating system.
 pub fn Builder.recycle(edit self, take record: Record) {
-  claim identical(self, Builder { ..old self, spares: @spares })
+  claim identical(self, Builder { ..old self, pool: @pool })
 
-  @spares.push(record)
+  @pool.recycle(record)
 }

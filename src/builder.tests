@@ -105,7 +105,7 @@ test "a recycled record leaves nothing of its event behind" {
   record = try builder.finish(3)
   builder.recycle(record)
   builder.open(4)
-  expect builder.spares.is_empty()
+  expect builder.pool.spares.is_empty()
 
   expect builder.send(wide, 4) == fresh.send(wide, 4)
   expect (try builder.finish(4)).bytes == (try fresh.finish(4)).bytes

@@ -9,25 +9,27 @@ pub type Draft {
   pub readonly with_stamps: Bool,
   // The limits that the block has room for, by board. Most drafts share their builder's list.
   pub readonly limits: Frozen<List<u32>>,
-  block: List<u8>,
-  reserved: Size,  // How many bytes the block has room for
+  block: Block,
   entries: List<Entry>,
   pub readonly missing_count: Size,
 } where 1 <= entries.size <= max_boards and limits.value.size == entries.size
   claim @missing_count == @entries.count(entry => entry.is_silent())
-  claim @block.size >= payloads_start(@entries.size, @with_stamps) and @block.size % 16 == 0
-  claim is_laid_out(@entries, payloads_start(@entries.size, @with_stamps), @block.size)
-  claim has_payload_padding(@block, @entries)
-  claim every at in 0..directory_end(@entries.size) { @block[at] == 0 }
-  claim if @with_stamps { @time is not none and has_stamp_slots(@block, @entries) }
+  claim @block.bytes.size >= payloads_start(@entries.size, @with_stamps)
+    and @block.bytes.size % 16 == 0
+  claim is_laid_out(@entries, payloads_start(@entries.size, @with_stamps), @block.bytes.size)
+  claim has_payload_padding(@block.bytes, @entries)
+  claim every at in 0..directory_end(@entries.size) { @block.bytes[at] == 0 }
+  claim if @with_stamps {
+    @time is not none and has_stamp_slots(@block.bytes, @entries)
+  }
 
 // The payload that a board sent, its byte order and its stamp.
 pub spec fn Draft.sent(self, board: Int) -> ([u8], ByteOrder, u64?)? {
   entry = try @entries.get(board)
   if entry.state == 0 { return none }
   order: ByteOrder = if entry.state == 2 { :big } else { :little }
-  stamp: u64? = if @with_stamps { load_stamp(@block, @entries.size, board) } else { none }
-  (@block[Int(entry.offset)..Int(entry.offset) + 8 * entry.count], order, stamp)
+  stamp: u64? = if @with_stamps { load_stamp(@block.bytes, @entries.size, board) } else { none }
+  (@block.bytes[Int(entry.offset)..Int(entry.offset) + 8 * entry.count], order, stamp)
 }
 
 // The size of a record whose boards sent these numbers of readings.
@@ -37,7 +39,7 @@ pub spec fn size_with(counts: [u32], with_stamps: Bool) -> Int {
   payloads_start(counts.size, with_stamps) + counts.sum(room_for)
 }
 
-pub spec fn Draft.size(self) -> Int { @block.size }
+pub spec fn Draft.size(self) -> Int { @block.bytes.size }
 
 pub spec fn Draft.capacity(self) -> Int { size_with(@limits.value, @with_stamps) }
 
@@ -68,39 +70,14 @@ pub fn largest_record(max_readings: [u32], with_stamps: Bool = false) -> Size {
   size
 }
 
-// Returns an empty block with at least this capacity, and how many bytes it has room for. That's a
-// spare record's if it's large enough. One that's too small is freed and never grown, since growing
-// a list copies its unused room too, which makes all of that resident.
-fn empty_block(capacity: Size, take spare: Record?, after_raise: Bool) -> (List<u8>, Size) {
-  claim result.0.is_empty() and result.1 >= capacity
-
-  var (block, reserved) = match take spare {
-    some(record) if record.reserved >= capacity => (record.bytes, record.reserved)
-    else => (List<u8>(), if after_raise { with_headroom(capacity) } else { capacity })
-  }
-
-  block.clear()
-  block.reserve_exact(reserved)  // A spare needs this if it's a copy, which has only its bytes.
-  (block, reserved)
-}
-
-// Rounds a capacity up, so that a small raise seldom needs blocks of a new size. The pages that a
-// freed block used stay resident, and a block of another size has them in its unused room.
-fn with_headroom(capacity: Size) -> Size {
-  claim capacity <= result <= capacity + min(capacity / 4, 1 << 24)
-
-  capacity.round_up(1 << (u64(capacity).bit_width() - 3).clamp(0, 24))
-}
-
 // The capacity is reserved before any payload, since a block that grew would copy them again.
 pub fn Draft.new(
   event: u64,
   take limits: Frozen<List<u32>>,
   capacity: Size,
-  take spare: Record? = none,
+  edit pool: BlockPool,
   time: u64? = none,
   with_stamps: Bool = false,
-  after_raise: Bool = false,
 ) -> Draft {
   require 1 <= limits.value.size <= max_boards, time is not none or not with_stamps
 
@@ -109,15 +86,14 @@ pub fn Draft.new(
   claim every board in 0..result.board_count() { result.sent(board) is none }
 
   board_count = limits.value.size
-  var (block, reserved) = empty_block(capacity, spare, after_raise)
-  block.grow_to(payloads_start(board_count, with_stamps), 0)
+  var block = pool.empty_block(capacity)
+  block.bytes.grow_to(payloads_start(board_count, with_stamps), 0)
   Draft {
     event,
     time,
     with_stamps,
     limits,
     block,
-    reserved,
     entries: List.filled(board_count, silent_entry),
     missing_count: board_count,
   }
@@ -135,16 +111,17 @@ pub fn Draft.has_readings(self) -> Bool {
   claim result
     == any board in 0..@board_count() { @sent(board) is some((payload, _, _)) and payload.size > 0 }
 
-  @block.size > payloads_start(@entries.size, @with_stamps)
+  @block.bytes.size > payloads_start(@entries.size, @with_stamps)
 }
 
 // Reserves room for any of these limits that's higher than the draft's. That may move the block, so
 // it can't be done once there's a payload to copy.
-pub fn Draft.make_room(edit self, limits: [u32], edit spares: List<Record>) {
+pub fn Draft.make_room(edit self, limits: [u32], edit pool: BlockPool) {
   require limits.size == @board_count()
   proved require not @has_readings()
 
-  claim identical(self, Draft { ..old self, limits: @limits, reserved: @reserved })
+  claim identical(self, Draft { ..old self, limits: @limits, block: @block })
+  claim @block.bytes == (old @block).bytes
   claim every board, limit in limits {
     @limits.value[board] == max(limit, (old @limits).value[board])
   }
@@ -153,12 +130,11 @@ pub fn Draft.make_room(edit self, limits: [u32], edit spares: List<Record>) {
   @limits =
     Frozen.of(List.filled_by(limits.size, board => max(limits[board], @limits.value[board])))
   capacity = largest_record(@limits.value, @with_stamps)
-  if capacity <= @reserved { return }
+  if capacity <= @block.capacity { return }
 
-  var (larger, reserved) = empty_block(capacity, spares.pop(), after_raise: true)
-  larger.extend(@block)
+  var larger = pool.empty_block(capacity)
+  larger.bytes.extend(@block.bytes)
   @block = larger
-  @reserved = reserved
 }
 
 fn is_any_higher(limits: [u32], others: [u32]) -> Bool {
@@ -196,11 +172,13 @@ pub inline fn Draft.add(edit self, board: u16, readings: Readings, stamp: u64? =
   claim (@missing_count == 0) == every other in 0..@board_count() { @sent(other) is not none }
 
   state = if readings.order is :big { big_endian } else { little_endian }
-  @entries[board] = Entry { offset: u64(@block.size), count: u32(readings.count()), state }
+  @entries[board] = Entry { offset: u64(@block.bytes.size), count: u32(readings.count()), state }
   @missing_count -= 1
-  if stamp is some(ticks) { store_stamp(edit @block, @entries.size, board, ticks) }
-  @block.extend(readings.payload)
-  if @block.size % alignment != 0 { @block.put_le64(0) }  // Padding is one word or nothing.
+  if stamp is some(ticks) { store_stamp(edit @block.bytes, @entries.size, board, ticks) }
+  @block.bytes.extend(readings.payload)
+
+  // Padding is one word or nothing.
+  if @block.bytes.size % alignment != 0 { @block.bytes.put_le64(0) }
 }
 
 pub fn Draft.finish(take self) -> Record {
@@ -210,9 +188,9 @@ pub fn Draft.finish(take self) -> Record {
   claim every board in 0..@board_count() { result.shows(board, @sent(board)) }
 
   board_count = @board_count()
-  Draft { event, time, with_stamps, block, reserved, entries, .. } = take self
-  spec unfinished = block
-  var bytes = block
+  Draft { event, time, with_stamps, block, entries, .. } = take self
+  spec unfinished = block.bytes
+  var bytes = take block.bytes
   magic = if with_stamps {
     stamped_magic
   } else if time is none {
@@ -242,7 +220,7 @@ pub fn Draft.finish(take self) -> Record {
   prove directory_of(bytes, board_count) == entries
   prove has_bitmap(bytes, entries)
   prove has_payload_padding(bytes, entries)
-  Record { bytes, board_count, reserved }
+  Record { bytes, board_count, capacity: block.capacity }
 }
 
 // Whether a record shows just what a board sent, at an aligned offset, or else shows it as missing.

@@ -86,8 +86,8 @@ pub inline fn Builder.place(edit self, fragment: Fragment) -> Placed fails Rejec
   if not draft.is_missing(fragment.board) { fail :duplicate(draft.event) }
 
   // `add` is slower if these two share one call of `land`.
-  placed = if draft.event <= @newest_at_raise {
-    land_after_raise(edit draft, fragment, @limits.value, edit @spares)
+  placed = if @newest_at_raise is some(newest) and draft.event <= newest {
+    land_after_raise(edit draft, fragment, @limits.value, edit @pool)
   } else {
     land(edit draft, fragment)
   }
@@ -107,13 +107,13 @@ inline fn land_after_raise(
   edit draft: Draft,
   fragment: Fragment,
   limits: [u32],
-  edit spares: List<Record>,
+  edit pool: BlockPool,
 ) -> Placed fails Rejection {
   count = fragment.readings.count()
   if draft.has_readings() {
     if not draft.has_room(fragment.board, count) { fail :no_room(draft.event) }
   } else if count > 0 {
-    draft.make_room(limits, edit spares)
+    draft.make_room(limits, edit pool)
   }
 
   land(edit draft, fragment)

@@ -16,7 +16,7 @@
 //               8  u64  1 if it has a stamp, and otherwise 0. A silent board has none
 //   payloads       as the boards sent them, in the order that they arrived
 
-part draft, format, loading, proofs/loading
+part blocks, draft, format, loading, proofs/loading
 
 must not panic
 
@@ -41,7 +41,10 @@ pub type BoardCount = Int where 1 <= it <= max_boards
 pub type Record {
   pub readonly bytes: List<u8>,
   board_count: BoardCount,
-  reserved: Size,  // How many bytes its block has room for, which a list doesn't tell
+  // The capacity of the block that it was written in, which it can't hold as a Block because
+  // `bytes` is public. A copy has memory for just its bytes, and only gets this much if it's
+  // recycled.
+  capacity: Size,
 }
   claim is_record(@bytes, @board_count)
 

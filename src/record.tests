@@ -4,13 +4,16 @@ fn readings_of(payload: [u8], order: ByteOrder) -> Readings {
   Readings.from_payload(payload, order) else panic("a test's payload has whole readings")
 }
 
-fn limits_for(board_count: Size) -> Frozen<List<u32>> {
-  Frozen.of(List.filled(board_count, u32(2)))
+fn draft_of(event: u64, limits: [u32], time: u64? = none, with_stamps: Bool = false) -> Draft {
+  var pool = BlockPool.new()
+  Draft.new(event, Frozen.of(copy limits), 0, edit pool, time, with_stamps)
 }
+
+fn limits_for(board_count: Size) -> List<u32> { List.filled(board_count, u32(2)) }
 
 // Board 3 arrives first, and then 1 and 0. Board 1 is dark, and board 2 is silent.
 fn sample_record() -> Record {
-  var draft = Draft.new(0x0102, limits_for(4), 0)
+  var draft = draft_of(0x0102, limits_for(4))
   draft.add(3, readings_of([0, 1, 0, 2, 0, 0, 0, 3], :big))
   draft.add(1, readings_of([], :big))
   draft.add(0, readings_of([4, 0, 5, 0, 6, 0, 0, 0], :little))
@@ -34,15 +37,15 @@ test "the format, worked by hand" {
 }
 
 test "a time only changes the header" {
-  var expected = Draft.new(9, limits_for(4), 0).finish().bytes
+  var expected = draft_of(9, limits_for(4)).finish().bytes
   expected[..4].copy_from("EVT2")
   expected[24..32].copy_from([8, 7, 6, 5, 4, 3, 2, 1])
-  expect Draft.new(9, limits_for(4), 0, time: 0x0102_0304_0506_0708).finish().bytes == expected
+  expect draft_of(9, limits_for(4), time: 0x0102_0304_0506_0708).finish().bytes == expected
 }
 
 // Board 0 is lit and stamped, 1 is dark with the stamp 0, 2 is silent and 3 is dark with no stamp.
 fn stamped_record() -> Record {
-  var draft = Draft.new(0x0102, limits_for(4), 0, time: 0x0304, with_stamps: true)
+  var draft = draft_of(0x0102, limits_for(4), time: 0x0304, with_stamps: true)
   draft.add(0, readings_of([0, 1, 0, 2, 0, 0, 0, 3], :big), stamp: 0x0506)
   draft.add(1, readings_of([], :little), stamp: 0)
   draft.add(3, readings_of([], :big))
@@ -100,7 +103,7 @@ test "silent, dark and lit boards all read differently" {
 test "the bitmap at the edges of its words" {
   board_count = each(1, 63, 64, 65, 128, 129, max_boards)
   silent = each(0, board_count / 2, board_count - 1)
-  var draft = Draft.new(0, limits_for(board_count), 0)
+  var draft = draft_of(0, limits_for(board_count))
   for board in 0..board_count {
     if board != silent { draft.add(u16(board), readings_of([], :little)) }
   }
@@ -120,7 +123,7 @@ test "the fullest record exactly fills the room that's reserved" (
 ) {
   counts = [u32(first)] + others.map(count => u32(count))
   time: u64? = if with_stamps { 5 } else { none }
-  var draft = Draft.new(0, Frozen.of(counts), 0, none, time, with_stamps)
+  var draft = draft_of(0, counts, time, with_stamps)
   for board, count in counts {
     draft.add(u16(board), readings_of(List.filled(8 * Int(count), u8(7)), :big))
   }
@@ -130,7 +133,7 @@ test "the fullest record exactly fills the room that's reserved" (
 
 test "records that were saved one after another are read back in turn" {
   first = sample_record().bytes
-  second = Draft.new(9, limits_for(70), 0).finish().bytes
+  second = draft_of(9, limits_for(70)).finish().bytes
   saved = first + second
 
   (view, rest) = RecordView.parse(saved)
