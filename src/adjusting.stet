@@ -82,7 +82,7 @@ pub fn Builder.set_max_readings(edit self, board: u16, max_readings: u32) fails 
   claim identical(self, Builder {
     ..old self,
     boards: @boards,
-    limits: @limits,
+    room: @room,
     block_size: @block_size,
     newest_at_raise: @newest_at_raise,
     pool: @pool,
@@ -111,6 +111,6 @@ pub fn Builder.set_max_readings(edit self, board: u16, max_readings: u32) fails 
   }
 
   changed.max_readings = max_readings
-  @limits.edit_value(limits => { limits[board] = max_readings })
-  @block_size = largest_record(@limits.value, @has_clocks)
+  @room.edit_value(room => room.set_limit(board, max_readings))
+  @block_size = @room.size
 }

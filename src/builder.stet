@@ -8,9 +8,7 @@ must not panic
 import ./clock { BoardClock, is_rising }
 import ./fragment { Fragment }
 import ./readings { ByteOrder }
-import ./record {
-  BlockPool, Draft, Record, fits_largest_record, largest_record, max_boards, size_with,
-}
+import ./record { BlockPool, Draft, Record, Room, fits_its_room, max_boards }
 import ./refusals { BadLimit, BadResync, BadTime, OutOfOrder }
 import ./rejection { Rejection }
 import ./resyncs { Resyncs }
@@ -18,7 +16,7 @@ import ./resyncs { Resyncs }
 // It's unique because a copy could put a fragment in a second record.
 pub unique type Builder {
   boards: List<Board>,
-  limits: Frozen<List<u32>>,  // Each board's max_readings, for drafts to share
+  room: Frozen<Room>,  // What the current limits allow, for drafts to share
   has_clocks: Bool,
   resyncs: List<Resyncs>,  // By board
   // How many bytes of room an event needs if it's opened now.
@@ -94,7 +92,7 @@ pub unique type Builder {
   claim every event: u64 { @unclocked_groups.has(event) == @open_events.has(event) }
   claim every _, group in @unclocked_groups.by_ending {
     every draft in group {
-      draft.board_count() == @boards.size and draft.with_stamps == @has_clocks
+      draft.board_count() == @boards.size and draft.room.with_stamps == @has_clocks
     }
   }
 
@@ -109,17 +107,15 @@ pub unique type Builder {
   claim every _, group in @unclocked_groups.by_ending {
     every draft in group {
       (@newest_at_raise is some(newest) and draft.event <= newest)
-        or every number, board in @boards { board.max_readings <= draft.limits.value[number] }
+        or every number, board in @boards { board.max_readings <= draft.room.limits[number] }
     }
   }
 
   // No block outgrows the room that's reserved for it, which would copy its payloads again.
-  claim @limits.value == limits_of(@boards)
-  claim @block_size == size_with(limits_of(@boards), @has_clocks)
+  claim @room.limits == limits_of(@boards) and @room.with_stamps == @has_clocks
+  claim @block_size == @room.size
   claim every _, group in @unclocked_groups.by_ending {
-    every draft in group {
-      draft.is_within_limits() and draft.size() <= draft.capacity()
-    }
+    every draft in group { draft.is_within_limits() and draft.size() <= draft.room.size }
   }
 
 // A board's number is its position in the list.
@@ -135,13 +131,14 @@ pub fn Builder.new(boards: [Board]) -> Builder {
   }
 
   has_clocks = boards.any(board => board.clock is not none)
-  limits = Frozen.of(boards.map(board => board.max_readings))
+  room = Room.new(boards.map(board => board.max_readings), with_stamps: has_clocks)
+  block_size = room.size
   Builder {
     boards,
-    limits,
+    room: Frozen.of(room),
     has_clocks,
     resyncs: List.filled(boards.size, Resyncs.new()),
-    block_size: largest_record(limits.value, has_clocks),
+    block_size,
     unclocked_groups: Groups { bits: narrowest_counter(boards, with_clock: false) },
     clocked_groups: Groups { bits: narrowest_counter(boards, with_clock: true) },
   }
@@ -172,7 +169,7 @@ pub fn Builder.open(edit self, event: u64, time: u64? = none) fails OutOfOrder |
 
   claim if succeeds {
     every number, board in @boards {
-      @sent(event, number) is none and @room(event, number) == board.max_readings
+      @sent(event, number) is none and @room_in(event, number) == board.max_readings
     }
   }
 
@@ -184,8 +181,8 @@ pub fn Builder.open(edit self, event: u64, time: u64? = none) fails OutOfOrder |
     fail BadTime.not_after(last)
   }
 
-  draft = Draft.new(event, @limits, @block_size, edit @pool, time, @has_clocks)
-  proof fits_largest_record(draft)
+  draft = Draft.new(event, time, @room, edit @pool)
+  proof fits_its_room(draft)
   proof narrowest_confuses(@boards, @unclocked_groups.bits)
   @unclocked_groups.push(draft)
   @open_events.push(event)
@@ -212,7 +209,7 @@ pub fn Builder.finish(edit self, event: u64) -> Record? {
       and record.view().time() == (old self).time_of(event)
       and record.view().board_count == @boards.size
       and (old self).draft(event) is some(finished)
-      and record.bytes.size <= finished.capacity()
+      and record.bytes.size <= finished.room.size
       and every board in 0..@boards.size { record.shows(board, (old self).sent(event, board)) }
   }
 

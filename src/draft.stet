@@ -6,20 +6,18 @@ part of record
 pub type Draft {
   pub readonly event: u64,
   pub readonly time: u64?,
-  pub readonly with_stamps: Bool,
-  // The limits that the block has room for, by board. Most drafts share their builder's list.
-  pub readonly limits: Frozen<List<u32>>,
+  pub readonly room: Frozen<Room>,  // Most drafts share their builder's.
   block: Block,
   entries: List<Entry>,
   pub readonly missing_count: Size,
-} where 1 <= entries.size <= max_boards and limits.value.size == entries.size
+} where 1 <= entries.size <= max_boards and room.limits.size == entries.size
   claim @missing_count == @entries.count(entry => entry.is_silent())
-  claim @block.bytes.size >= payloads_start(@entries.size, @with_stamps)
+  claim @block.bytes.size >= payloads_start(@entries.size, @room.with_stamps)
     and @block.bytes.size % 16 == 0
-  claim is_laid_out(@entries, payloads_start(@entries.size, @with_stamps), @block.bytes.size)
+  claim is_laid_out(@entries, payloads_start(@entries.size, @room.with_stamps), @block.bytes.size)
   claim has_payload_padding(@block.bytes, @entries)
   claim every at in 0..directory_end(@entries.size) { @block.bytes[at] == 0 }
-  claim if @with_stamps {
+  claim if @room.with_stamps {
     @time is not none and has_stamp_slots(@block.bytes, @entries)
   }
 
@@ -28,75 +26,39 @@ pub spec fn Draft.sent(self, board: Int) -> ([u8], ByteOrder, u64?)? {
   entry = try @entries.get(board)
   if entry.state == 0 { return none }
   order: ByteOrder = if entry.state == 2 { :big } else { :little }
-  stamp: u64? = if @with_stamps { load_stamp(@block.bytes, @entries.size, board) } else { none }
+  stamp: u64? = if @room.with_stamps {
+    load_stamp(@block.bytes, @entries.size, board)
+  } else {
+    none
+  }
+
   (@block.bytes[Int(entry.offset)..Int(entry.offset) + 8 * entry.count], order, stamp)
-}
-
-// The size of a record whose boards sent these numbers of readings.
-pub spec fn size_with(counts: [u32], with_stamps: Bool) -> Int {
-  require 1 <= counts.size <= max_boards
-
-  payloads_start(counts.size, with_stamps) + counts.sum(room_for)
 }
 
 pub spec fn Draft.size(self) -> Int { @block.bytes.size }
 
-pub spec fn Draft.capacity(self) -> Int { size_with(@limits.value, @with_stamps) }
-
 pub spec fn Draft.is_within_limits(self) -> Bool {
-  every board, entry in @entries { room_for(entry.count) <= room_for(@limits.value[board]) }
+  every board, entry in @entries { room_for(entry.count) <= room_for(@room.limits[board]) }
 }
 
-pub proof fn fits_largest_record(draft: Draft) {
+pub proof fn fits_its_room(draft: Draft) {
   require draft.is_within_limits()
 
-  claim draft.size() <= draft.capacity()
+  claim draft.size() <= draft.room.size
 }
 
-// Returns the size of a record in which each board has sent as many readings as it can.
-pub fn largest_record(max_readings: [u32], with_stamps: Bool = false) -> Size {
-  require 1 <= max_readings.size <= max_boards
+// All of the room is reserved before any payload, since a block that grew would copy them again.
+pub fn Draft.new(event: u64, time: u64?, take room: Frozen<Room>, edit pool: BlockPool) -> Draft {
+  require time is not none or not room.with_stamps
 
-  claim result == size_with(max_readings, with_stamps)
-
-  start = payloads_start(max_readings.size, with_stamps)
-  var size = start
-  for board, count in max_readings {
-    invariant size == start + max_readings[..board].sum(room_for)
-
-    size += (Int(count) * reading_size).round_up(alignment)
-  }
-
-  size
-}
-
-// The capacity is reserved before any payload, since a block that grew would copy them again.
-pub fn Draft.new(
-  event: u64,
-  take limits: Frozen<List<u32>>,
-  capacity: Size,
-  edit pool: BlockPool,
-  time: u64? = none,
-  with_stamps: Bool = false,
-) -> Draft {
-  require 1 <= limits.value.size <= max_boards, time is not none or not with_stamps
-
-  claim result.with_stamps == with_stamps and result.limits.value == limits.value
-  claim result.event == event and result.time == time and result.board_count() == limits.value.size
+  claim result.event == event and result.time == time and identical(result.room, old room)
   claim every board in 0..result.board_count() { result.sent(board) is none }
 
-  board_count = limits.value.size
-  var block = pool.empty_block(capacity)
-  block.bytes.grow_to(payloads_start(board_count, with_stamps), 0)
-  Draft {
-    event,
-    time,
-    with_stamps,
-    limits,
-    block,
-    entries: List.filled(board_count, silent_entry),
-    missing_count: board_count,
-  }
+  board_count = room.limits.size
+  var block = pool.empty_block(room.size)
+  block.bytes.grow_to(payloads_start(board_count, room.with_stamps), 0)
+  entries = List.filled(board_count, silent_entry)
+  Draft { event, time, room, block, entries, missing_count: board_count }
 }
 
 pub fn Draft.board_count(self) -> BoardCount { @entries.size }
@@ -111,59 +73,36 @@ pub fn Draft.has_readings(self) -> Bool {
   claim result
     == any board in 0..@board_count() { @sent(board) is some((payload, _, _)) and payload.size > 0 }
 
-  @block.bytes.size > payloads_start(@entries.size, @with_stamps)
+  @block.bytes.size > payloads_start(@entries.size, @room.with_stamps)
 }
 
-// Reserves room for any of these limits that's higher than the draft's. That may move the block, so
-// it can't be done once there's a payload to copy.
+// Widens the draft's room to any of these limits that's higher than its own. That may move the
+// block, so it can't be done once there's a payload to copy.
 pub fn Draft.make_room(edit self, limits: [u32], edit pool: BlockPool) {
   require limits.size == @board_count()
   proved require not @has_readings()
 
-  claim identical(self, Draft { ..old self, limits: @limits, block: @block })
-  claim @block.bytes == (old @block).bytes
+  claim identical(self, Draft { ..old self, room: @room, block: @block })
+  claim @block.bytes == (old @block).bytes and @room.with_stamps == (old @room).with_stamps
   claim every board, limit in limits {
-    @limits.value[board] == max(limit, (old @limits).value[board])
+    @room.limits[board] == max(limit, (old @room).limits[board])
   }
 
-  if not is_any_higher(limits, @limits.value) { return }
-  @limits =
-    Frozen.of(List.filled_by(limits.size, board => max(limits[board], @limits.value[board])))
-  capacity = largest_record(@limits.value, @with_stamps)
-  if capacity <= @block.capacity { return }
+  if @room.covers(limits) { return }
+  @room = Frozen.of(@room.widened_to(limits))
+  if @room.size <= @block.capacity { return }
 
-  var larger = pool.empty_block(capacity)
+  var larger = pool.empty_block(@room.size)
   larger.bytes.extend(@block.bytes)
   @block = larger
 }
 
-fn is_any_higher(limits: [u32], others: [u32]) -> Bool {
-  require limits.size == others.size
-
-  claim result == any board in 0..limits.size { limits[board] > others[board] }
-
-  for board, limit in limits {
-    if limit > others[board] { return true }
-  }
-
-  false
-}
-
-// Whether this many readings fit in a board's own part of the block, counting its padding.
-pub fn Draft.has_room(self, board: u16, count: Size) -> Bool {
-  require board < @board_count()
-
-  claim result == (8 * count <= room_for(@limits.value[board]))
-
-  count <= Int(@limits.value[board]).round_up(alignment / reading_size)
-}
-
 pub inline fn Draft.add(edit self, board: u16, readings: Readings, stamp: u64? = none) {
   require board < @board_count(), @is_missing(board), readings.count() <= u32.max_value()
-  require stamp is none or @with_stamps
+  require stamp is none or @room.with_stamps
 
   claim @event == old @event and @time == old @time and @board_count() == (old self).board_count()
-  claim @with_stamps == old @with_stamps and identical(@limits, old @limits)
+  claim identical(@room, old @room)
   claim @sent(board) == (readings.payload, readings.order, stamp)
   claim every other in 0..@board_count() {
     other == board or @sent(other) == (old self).sent(other)
@@ -188,10 +127,10 @@ pub fn Draft.finish(take self) -> Record {
   claim every board in 0..@board_count() { result.shows(board, @sent(board)) }
 
   board_count = @board_count()
-  Draft { event, time, with_stamps, block, entries, .. } = take self
+  Draft { event, time, room, block, entries, .. } = take self
   spec unfinished = block.bytes
   var bytes = take block.bytes
-  magic = if with_stamps {
+  magic = if room.with_stamps {
     stamped_magic
   } else if time is none {
     untimed_magic

@@ -87,12 +87,12 @@ pub inline fn Builder.place(edit self, fragment: Fragment) -> Placed fails Rejec
 
   // `add` is slower if these two share one call of `land`.
   placed = if @newest_at_raise is some(newest) and draft.event <= newest {
-    land_after_raise(edit draft, fragment, @limits.value, edit @pool)
+    land_after_raise(edit draft, fragment, @room.limits, edit @pool)
   } else {
     land(edit draft, fragment)
   }
 
-  proof fits_largest_record(draft)
+  proof fits_its_room(draft)
   placed
 }
 
@@ -111,7 +111,7 @@ inline fn land_after_raise(
 ) -> Placed fails Rejection {
   count = fragment.readings.count()
   if draft.has_readings() {
-    if not draft.has_room(fragment.board, count) { fail :no_room(draft.event) }
+    if not draft.room.fits(fragment.board, count) { fail :no_room(draft.event) }
   } else if count > 0 {
     draft.make_room(limits, edit pool)
   }

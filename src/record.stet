@@ -16,7 +16,7 @@
 //               8  u64  1 if it has a stamp, and otherwise 0. A silent board has none
 //   payloads       as the boards sent them, in the order that they arrived
 
-part blocks, draft, format, loading, proofs/loading
+part blocks, draft, format, loading, room, proofs/loading
 
 must not panic
 

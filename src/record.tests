@@ -6,7 +6,7 @@ fn readings_of(payload: [u8], order: ByteOrder) -> Readings {
 
 fn draft_of(event: u64, limits: [u32], time: u64? = none, with_stamps: Bool = false) -> Draft {
   var pool = BlockPool.new()
-  Draft.new(event, Frozen.of(copy limits), 0, edit pool, time, with_stamps)
+  Draft.new(event, time, Frozen.of(Room.new(limits, with_stamps)), edit pool)
 }
 
 fn limits_for(board_count: Size) -> List<u32> { List.filled(board_count, u32(2)) }

@@ -22,9 +22,9 @@ spec fn Builder.sent(self, event: u64, board: Int) -> ([u8], ByteOrder, u64?)? {
 }
 
 // The limit that an open event has room for, for a board.
-spec fn Builder.room(self, event: u64, board: Int) -> Int {
+spec fn Builder.room_in(self, event: u64, board: Int) -> Int {
   draft = @draft(event) else return 0
-  draft.limits.value.get(board) else 0
+  draft.room.limits.get(board) else 0
 }
 
 // The counter that a board should show for an event.
@@ -50,7 +50,7 @@ spec fn Builder.belongs_in(self, event: u64, fragment: Fragment) -> Bool {
 }
 
 spec fn Builder.has_room(self, event: u64, fragment: Fragment) -> Bool {
-  room = @room(event, fragment.board)
+  room = @room_in(event, fragment.board)
   not @has_readings(event) or fragment.readings.payload.size <= 8 * (room + room % 2)
 }
 
@@ -96,8 +96,8 @@ spec fn Builder.has_grown_only(self, before: Builder, event: u64) -> Bool {
   is_first = @has_readings(event) and not before.has_readings(event)
   every other in @open_events {
     every number, board in @boards {
-      room = before.room(other, number)
-      @room(other, number)
+      room = before.room_in(other, number)
+      @room_in(other, number)
         == if other == event and is_first { max(room, board.max_readings) } else { room }
     }
   }
