@@ -61,9 +61,9 @@ pub fn Builder.resync(edit self, board: u16, counter: u32, event: u64) fails Bad
 
 // Returns a board's current limit on readings, or none if the detector has no such board.
 pub fn Builder.max_readings(self, board: u16) -> u32? {
-  claim result == if board < @boards.size { limits_of(@boards)[board] } else { none }
+  claim result == if board < @boards.size { @detector()[board].max_readings } else { none }
 
-  @boards.get(board)?.max_readings
+  @room.limits.get(board)
 }
 
 // Sets a board's limit for the fragments that come from now on. Those that have landed stay.
@@ -72,16 +72,15 @@ pub fn Builder.set_max_readings(edit self, board: u16, max_readings: u32) fails 
   claim fails == (board >= @boards.size)
   claim if fails or (old self).max_readings(board) == max_readings { identical(self, old self) }
   claim if succeeds { @max_readings(board) == max_readings }
-  claim @boards.size == (old @boards).size and every number, before in old @boards {
-    @boards[number] == if number == board { Board { ..before, max_readings } } else { before }
+  claim every number, before in (old self).detector() {
+    @detector()[number] == if number == board { Board { ..before, max_readings } } else { before }
   }
 
-  claim @block_size == Builder.new(@boards).block_size
+  claim @block_size == Builder.new(@detector()).block_size
 
   // Events, what has landed in them and resyncs all stay as they were.
   claim identical(self, Builder {
     ..old self,
-    boards: @boards,
     room: @room,
     block_size: @block_size,
     newest_at_raise: @newest_at_raise,
@@ -102,15 +101,14 @@ pub fn Builder.set_max_readings(edit self, board: u16, max_readings: u32) fails 
     }
   }
 
-  edit changed = @boards.get(board) else fail :unknown_board
+  previous = @room.limits.get(board) else fail :unknown_board
 
   // A raise before the first event outgrows nothing.
-  if max_readings > changed.max_readings and @last_opened is not none {
+  if max_readings > previous and @last_opened is not none {
     @newest_at_raise = @last_opened
     @pool.start_adding_headroom()
   }
 
-  changed.max_readings = max_readings
   @room.edit_value(room => room.set_limit(board, max_readings))
   @block_size = @room.size
 }

@@ -11,16 +11,28 @@ pub data Board { counter_bits: CounterBits, max_readings: u32, clock: BoardClock
 
 // Returns what this board's counter shows for an event, if it has never been resynced.
 pub fn Board.counter_for(self, event: u64) -> u32 {
+  claim result == event % (u64(1) << @counter_bits)
+
+  @wiring().counter_for(event)
+}
+
+// What never changes about a board, which is how its fragments name their event. A builder keeps
+// the board's limit apart from this, in its Room.
+data Wiring { counter_bits: CounterBits, clock: BoardClock? }
+
+fn Board.wiring(self) -> Wiring { Wiring { counter_bits: @counter_bits, clock: @clock } }
+
+fn Wiring.counter_for(self, event: u64) -> u32 {
   claim could_mean(self, result, event)
 
   u32(low_bits(event, @counter_bits))
 }
 
-spec fn could_mean(board: Board, counter: u32, event: u64) -> Bool {
+spec fn could_mean(board: Wiring, counter: u32, event: u64) -> Bool {
   event % (u64(1) << board.counter_bits) == counter
 }
 
-spec fn Board.confuses(self, event: u64, other: u64) -> Bool {
+spec fn Wiring.confuses(self, event: u64, other: u64) -> Bool {
   low_bits(event, @counter_bits) == low_bits(other, @counter_bits)
 }
 
@@ -32,7 +44,7 @@ fn low_bits(number: u64, bits: CounterBits) -> u64 {
 
 // Whether this is the narrowest counter of the boards with clocks, or of those without. If there
 // are no such boards, it's the widest that a counter can be.
-spec fn is_narrowest(bits: CounterBits, boards: [Board], with_clock: Bool) -> Bool {
+spec fn is_narrowest(bits: CounterBits, boards: [Wiring], with_clock: Bool) -> Bool {
   (every board in boards {
     if (board.clock is not none) == with_clock { bits <= board.counter_bits }
   })
@@ -41,9 +53,15 @@ spec fn is_narrowest(bits: CounterBits, boards: [Board], with_clock: Bool) -> Bo
     })
 }
 
-fn narrowest_counter(boards: [Board], with_clock: Bool) -> CounterBits {
+fn narrowest_counter(boards: [Wiring], with_clock: Bool) -> CounterBits {
   claim is_narrowest(result, boards, with_clock)
 
-  alike = boards.filter(board => (board.clock is not none) == with_clock)
-  alike.min_by(board => board.counter_bits)?.counter_bits else 32
+  var narrowest: CounterBits = 32
+  for at, board in boards {
+    invariant is_narrowest(narrowest, boards[..at], with_clock)
+
+    if (board.clock is not none) == with_clock { narrowest = min(narrowest, board.counter_bits) }
+  }
+
+  narrowest
 }

@@ -15,8 +15,8 @@ import ./resyncs { Resyncs }
 
 // It's unique because a copy could put a fragment in a second record.
 pub unique type Builder {
-  boards: List<Board>,
-  room: Frozen<Room>,  // What the current limits allow, for drafts to share
+  boards: List<Wiring>,
+  room: Frozen<Room>,  // Each board's current limit, which new drafts share
   has_clocks: Bool,
   resyncs: List<Resyncs>,  // By board
   // How many bytes of room an event needs if it's opened now.
@@ -37,9 +37,10 @@ pub unique type Builder {
   // crowd the groups above. It's empty if no board has a clock.
   clocked_groups: Groups<u64>,
   pool: BlockPool = BlockPool.new(),
-}
+} where room.limits.size == boards.size
   claim 1 <= @boards.size <= max_boards
-  claim every method except [set_max_readings] { @boards == old @boards }
+  claim every method { @boards == old @boards }
+  claim every method except [set_max_readings] { identical(@room, old @room) }
   claim is_narrowest(@unclocked_groups.bits, @boards, with_clock: false)
   claim is_narrowest(@clocked_groups.bits, @boards, with_clock: true)
   claim every event: u64 {
@@ -107,12 +108,12 @@ pub unique type Builder {
   claim every _, group in @unclocked_groups.by_ending {
     every draft in group {
       (@newest_at_raise is some(newest) and draft.event <= newest)
-        or every number, board in @boards { board.max_readings <= draft.room.limits[number] }
+        or every number, limit in @room.limits { limit <= draft.room.limits[number] }
     }
   }
 
   // No block outgrows the room that's reserved for it, which would copy its payloads again.
-  claim @room.limits == limits_of(@boards) and @room.with_stamps == @has_clocks
+  claim @room.with_stamps == @has_clocks
   claim @block_size == @room.size
   claim every _, group in @unclocked_groups.by_ending {
     every draft in group { draft.is_within_limits() and draft.size() <= draft.room.size }
@@ -122,7 +123,7 @@ pub unique type Builder {
 pub fn Builder.new(boards: [Board]) -> Builder {
   require 1 <= boards.size <= max_boards
 
-  claim result.open_events.is_empty() and result.boards == boards
+  claim result.open_events.is_empty() and result.detector() == boards
   claim result.last_opened is none and result.last_time is none
   claim every number, board in boards {
     every event: u64 {
@@ -130,17 +131,18 @@ pub fn Builder.new(boards: [Board]) -> Builder {
     }
   }
 
+  wirings = boards.map(board => board.wiring())
   has_clocks = boards.any(board => board.clock is not none)
   room = Room.new(boards.map(board => board.max_readings), with_stamps: has_clocks)
   block_size = room.size
   Builder {
-    boards,
+    boards: wirings,
     room: Frozen.of(room),
     has_clocks,
     resyncs: List.filled(boards.size, Resyncs.new()),
     block_size,
-    unclocked_groups: Groups { bits: narrowest_counter(boards, with_clock: false) },
-    clocked_groups: Groups { bits: narrowest_counter(boards, with_clock: true) },
+    unclocked_groups: Groups { bits: narrowest_counter(wirings, with_clock: false) },
+    clocked_groups: Groups { bits: narrowest_counter(wirings, with_clock: true) },
   }
 }
 
@@ -168,8 +170,8 @@ pub fn Builder.open(edit self, event: u64, time: u64? = none) fails OutOfOrder |
   }
 
   claim if succeeds {
-    every number, board in @boards {
-      @sent(event, number) is none and @room_in(event, number) == board.max_readings
+    every number, limit in @room.limits {
+      @sent(event, number) is none and @room_in(event, number) == limit
     }
   }
 

@@ -99,7 +99,7 @@ pub fn Draft.make_room(edit self, limits: [u32], edit pool: BlockPool) {
 
 pub inline fn Draft.add(edit self, board: u16, readings: Readings, stamp: u64? = none) {
   require board < @board_count(), @is_missing(board), readings.count() <= u32.max_value()
-  require stamp is none or @room.with_stamps
+  proved require stamp is none or @room.with_stamps
 
   claim @event == old @event and @time == old @time and @board_count() == (old self).board_count()
   claim identical(@room, old @room)

@@ -65,7 +65,7 @@ pub inline fn Builder.place(edit self, fragment: Fragment) -> Placed fails Rejec
   if board.clock is not none and fragment.stamp is none { fail :missing_stamp }
   if board.clock is none and fragment.stamp is not none { fail :unexpected_stamp }
   if board.counter_for(fragment.counter) != fragment.counter { fail :counter_too_wide }
-  if fragment.readings.count() > board.max_readings { fail :too_many_readings }
+  if fragment.readings.count() > @room.limits[fragment.board] { fail :too_many_readings }
 
   var stamped_event: u64? = none
   if board.clock is some(clock) and fragment.stamp is some(stamp) {

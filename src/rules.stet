@@ -2,9 +2,16 @@
 
 part of builder
 
-spec fn limits_of(boards: [Board]) -> [u32] { boards.map(board => board.max_readings) }
+// The boards, with their current limits.
+spec fn Builder.detector(self) -> [Board] {
+  range_list(0, @boards.size).map(number => Board {
+    counter_bits: @boards[number].counter_bits,
+    max_readings: @room.limits[number],
+    clock: @boards[number].clock,
+  })
+}
 
-spec fn may_share_group(boards: [Board], event: u64, other: u64) -> Bool {
+spec fn may_share_group(boards: [Wiring], event: u64, other: u64) -> Bool {
   any board in boards {
     board.confuses(event, other)
       and (board.clock is none or every peer in boards { peer.clock is not none })
@@ -43,7 +50,7 @@ spec fn Builder.draft(self, event: u64) -> Draft? { @unclocked_groups.find(event
 spec fn Builder.belongs_in(self, event: u64, fragment: Fragment) -> Bool {
   board = @boards.get(fragment.board) else return false
   (fragment.stamp is none) == (board.clock is none)
-    and fragment.readings.payload.size <= 8 * board.max_readings
+    and fragment.readings.payload.size <= 8 * @room.limits[fragment.board]
     and @is_only_match(fragment, event)
     and @sent(event, fragment.board) is none
     and @has_room(event, fragment)
@@ -95,10 +102,9 @@ spec fn Builder.has_gained_only(self, before: Builder, event: u64, fragment: Fra
 spec fn Builder.has_grown_only(self, before: Builder, event: u64) -> Bool {
   is_first = @has_readings(event) and not before.has_readings(event)
   every other in @open_events {
-    every number, board in @boards {
+    every number, limit in @room.limits {
       room = before.room_in(other, number)
-      @room_in(other, number)
-        == if other == event and is_first { max(room, board.max_readings) } else { room }
+      @room_in(other, number) == if other == event and is_first { max(room, limit) } else { room }
     }
   }
 }
@@ -112,7 +118,9 @@ spec fn Builder.is_first_fault(self, reason: Rejection, fragment: Fragment) -> B
   if board.clock is not none and fragment.stamp is none { return reason is :missing_stamp }
   if board.clock is none and fragment.stamp is not none { return reason is :unexpected_stamp }
   if fragment.counter >= 1 << board.counter_bits { return reason is :counter_too_wide }
-  if fragment.readings.payload.size > 8 * board.max_readings { return reason is :too_many_readings }
+  if fragment.readings.payload.size > 8 * @room.limits[fragment.board] {
+    return reason is :too_many_readings
+  }
 
   match reason {
     :duplicate(only) => @is_only_match(fragment, only) and @sent(only, fragment.board) is not none

@@ -81,7 +81,7 @@ fn Builder.first_showing(self, number: u16, counter: u32, first: u64, last: u64)
 }
 
 // Returns the oldest event in first..=last whose number ends in a counter's bits.
-fn first_ending_in(groups: Groups<u64>, board: Board, ending: u32, first: u64, last: u64) -> u64? {
+fn first_ending_in(groups: Groups<u64>, board: Wiring, ending: u32, first: u64, last: u64) -> u64? {
   proved require groups.bits <= board.counter_bits and ending < 1 << board.counter_bits
 
   claim if result is some(found) {

@@ -4,7 +4,7 @@ part of builder
 
 // An event counts even if the board has already reported for it, since this fragment could be a
 // repeat of that one.
-fn find_only_match(drafts: [Draft], board: Board, counter: u32) -> Size fails Rejection {
+fn find_only_match(drafts: [Draft], board: Wiring, counter: u32) -> Size fails Rejection {
   claim if succeeds {
     result < drafts.size
       and every at, draft in drafts { could_mean(board, counter, draft.event) == (at == result) }

@@ -34,7 +34,7 @@ proof fn gap_skips_no_ending(event: u64, later: u64, ending: u32, bits: CounterB
 }
 
 // Events whose numbers end in the same bits look the same to a board that sets those bits.
-proof fn narrowest_confuses(boards: [Board], bits: CounterBits) {
+proof fn narrowest_confuses(boards: [Wiring], bits: CounterBits) {
   require boards.size > 0, is_narrowest(bits, boards, with_clock: false)
 
   claim every event: u64 {
