@@ -12,6 +12,8 @@ pub type BlockPool { pub readonly spares: List<Block>, adds_headroom: Bool }
 pub fn BlockPool.new() -> BlockPool { BlockPool { spares: [], adds_headroom: false } }
 
 pub fn BlockPool.recycle(edit self, take record: Record) {
+  claim @adds_headroom == old @adds_headroom
+
   @spares.push(Block { bytes: take record.bytes, capacity: record.capacity })
 }
 

@@ -38,63 +38,30 @@ pub unique type Builder {
   clocked_groups: Groups<u64>,
   pool: BlockPool = BlockPool.new(),
 } where room.limits.size == boards.size
-  claim 1 <= @boards.size <= max_boards
+  // The boards never change, and their limits and resyncs only do when the caller says so.
+  claim 1 <= @boards.size <= max_boards and @resyncs.size == @boards.size
+  claim @has_clocks == @boards.any(board => board.clock is not none)
+  claim @room.with_stamps == @has_clocks and @block_size == @room.size
   claim every method { @boards == old @boards }
   claim every method except [set_max_readings] { identical(@room, old @room) }
-  claim is_narrowest(@unclocked_groups.bits, @boards, with_clock: false)
-  claim is_narrowest(@clocked_groups.bits, @boards, with_clock: true)
-  claim every event: u64 {
-    @clocked_groups.has(event) == (@has_clocks and @open_events.has(event))
-  }
-
-  claim every event in @open_events { @last_opened is some(last) and event <= last }
-  claim every i, event in @open_events {
-    every earlier in @open_events[..i] { earlier < event }
-  }
-
-  claim @has_clocks == @boards.any(board => board.clock is not none)
-  claim @open_times.size == if @has_clocks { @open_events.size } else { 0 }
-  claim is_rising(@open_times)
-  claim every time in @open_times { @last_time is some(last) and time <= last }
-  claim every at, time in @open_times { @time_of(@open_events[at]) == time }
-
-  // The builder never resyncs by itself.
-  claim @resyncs.size == @boards.size
   claim every method except [resync] { identical(@resyncs, old @resyncs) }
 
-  // No event gets a second record.
-  claim every method {
-    every event: u64 {
-      if (old self).is_closed(event) { @is_closed(event) }
-    }
-  }
-
+  // Numbers and times rise.
+  claim is_rising(@open_events) and is_rising(@open_times)
+  claim every event in @open_events { @last_opened is some(last) and event <= last }
+  claim every time in @open_times { @last_time is some(last) and time <= last }
+  claim @open_times.size == if @has_clocks { @open_events.size } else { 0 }
+  claim every at, time in @open_times { @time_of(@open_events[at]) == time }
   claim every method except [open] {
     @last_opened == old @last_opened and @last_time == old @last_time
   }
 
-  // An event and its accepted fragments only leave by `finish`, which returns their record.
-  claim every method except [finish] {
-    every event in old @open_events {
-      @open_events.has(event) and every board in 0..@boards.size {
-        (old self).sent(event, board) is none
-          or @sent(event, board) == (old self).sent(event, board)
-      }
-    }
-  }
-
-  claim every method {
-    every event in old @open_events {
-      if @open_events.has(event) { @time_of(event) == (old self).time_of(event) }
-    }
-  }
-
-  // Each open event has exactly one draft.
+  // The groups have just the open events, so each of those has exactly one draft.
+  claim is_narrowest(@unclocked_groups.bits, @boards, with_clock: false)
+  claim is_narrowest(@clocked_groups.bits, @boards, with_clock: true)
   claim every event: u64 { @unclocked_groups.has(event) == @open_events.has(event) }
-  claim every _, group in @unclocked_groups.by_ending {
-    every draft in group {
-      draft.board_count() == @boards.size and draft.room.with_stamps == @has_clocks
-    }
+  claim every event: u64 {
+    @clocked_groups.has(event) == (@has_clocks and @open_events.has(event))
   }
 
   // Finding an event never means searching others, unless some board can't tell them apart. A board
@@ -105,18 +72,31 @@ pub unique type Builder {
     }
   }
 
+  // No draft outgrows its room, which would copy its payloads again.
   claim every _, group in @unclocked_groups.by_ending {
     every draft in group {
-      (@newest_at_raise is some(newest) and draft.event <= newest)
-        or every number, limit in @room.limits { limit <= draft.room.limits[number] }
+      draft.board_count() == @boards.size
+        and draft.room.with_stamps == @has_clocks
+        and draft.is_within_limits()
+        and draft.size() <= draft.room.size
+        and ((@newest_at_raise is some(newest) and draft.event <= newest)
+          or every number, limit in @room.limits { limit <= draft.room.limits[number] })
     }
   }
 
-  // No block outgrows the room that's reserved for it, which would copy its payloads again.
-  claim @room.with_stamps == @has_clocks
-  claim @block_size == @room.size
-  claim every _, group in @unclocked_groups.by_ending {
-    every draft in group { draft.is_within_limits() and draft.size() <= draft.room.size }
+  // An event keeps its time and its accepted fragments until `finish` returns their record.
+  claim every method except [finish] { @has_kept_fragments(old self) }
+  claim every method {
+    every event in old @open_events {
+      if @open_events.has(event) { @time_of(event) == (old self).time_of(event) }
+    }
+  }
+
+  // No event gets a second record.
+  claim every method {
+    every event: u64 {
+      if (old self).is_closed(event) { @is_closed(event) }
+    }
   }
 
 // A board's number is its position in the list.

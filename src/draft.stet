@@ -9,7 +9,7 @@ pub type Draft {
   pub readonly room: Frozen<Room>,  // Most drafts share their builder's.
   block: Block,
   entries: List<Entry>,
-  pub readonly missing_count: Size,
+  pub readonly missing_count: Int,  // As a Size, its range would be tested at every fragment.
 } where 1 <= entries.size <= max_boards and room.limits.size == entries.size
   claim @missing_count == @entries.count(entry => entry.is_silent())
   claim @block.bytes.size >= payloads_start(@entries.size, @room.with_stamps)
@@ -99,7 +99,7 @@ pub fn Draft.make_room(edit self, limits: [u32], edit pool: BlockPool) {
 
 pub inline fn Draft.add(edit self, board: u16, readings: Readings, stamp: u64? = none) {
   require board < @board_count(), @is_missing(board), readings.count() <= u32.max_value()
-  proved require stamp is none or @room.with_stamps
+  require stamp is none or @room.with_stamps
 
   claim @event == old @event and @time == old @time and @board_count() == (old self).board_count()
   claim identical(@room, old @room)

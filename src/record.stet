@@ -41,9 +41,8 @@ pub type BoardCount = Int where 1 <= it <= max_boards
 pub type Record {
   pub readonly bytes: List<u8>,
   board_count: BoardCount,
-  // The capacity of the block that it was written in, which it can't hold as a Block because
-  // `bytes` is public. A copy has memory for just its bytes, and only gets this much if it's
-  // recycled.
+  // Its block's capacity. The two aren't kept as a Block here, since `bytes` is a public field.
+  // A copy has memory for just its bytes, and only reserves this much if it's recycled and used.
   capacity: Size,
 }
   claim is_record(@bytes, @board_count)

@@ -28,6 +28,15 @@ spec fn Builder.sent(self, event: u64, board: Int) -> ([u8], ByteOrder, u64?)? {
   (try @draft(event)).sent(board)
 }
 
+// Whether every event that was open still is, with every fragment that it had.
+spec fn Builder.has_kept_fragments(self, before: Builder) -> Bool {
+  every event in before.open_events {
+    @open_events.has(event) and every board in 0..@boards.size {
+      before.sent(event, board) is none or @sent(event, board) == before.sent(event, board)
+    }
+  }
+}
+
 // The limit that an open event has room for, for a board.
 spec fn Builder.room_in(self, event: u64, board: Int) -> Int {
   draft = @draft(event) else return 0
