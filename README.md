@@ -203,7 +203,7 @@ No fragment, time, resync, limit or saved record can make the package panic.
 
 ## What's only tested or checked
 - **That a payload is copied once.** The proofs show that an event's room is enough, and only grows while it has no payload, but don't see memory. [tests/copying.tests](tests/copying.tests) checks that `open` reserves it, that `add` and `finish` then allocate nothing, and that a recycled block is used again. After a limit is raised, it checks that an open event gets a larger block at its first readings, and never later. Nothing but the benchmark would notice a second copy within the block.
-- **That one board's limit changes no later answer for the others.** The proof covers only the moment of the change. [tests/model.tests](tests/model.tests) compares whole runs in which that board's fragments keep within both its old and new limits. If they don't, the rule can fail: whether one of them lands can decide whether its event is complete, and whether another board's fragment is rejected there as `:no_room`.
+- **That one board's limit changes no later answer for the others.** The proof covers only the moment of the change. [tests/limits.tests](tests/limits.tests) compares whole runs in which that board's fragments keep within both its old and new limits. If they don't, the rule can fail: whether one of them lands can decide whether its event is complete, and whether another board's fragment is rejected there as `:no_room`.
 - **That raising a limit doesn't make unused room resident.** [test/raising.sh](test/raising.sh) compares the memory and time of chosen and drawn runs with runs that have no block to replace. Their limits start at 1,024 or more. See [Memory](#memory) for what it leaves out.
 - **That neither skipping event numbers nor a short counter with a clock slows the boards without one.** It's proved that, if any board has no clock, events are only stored together if such a board can't tell them apart. [test/skipping.stet](test/skipping.stet) and [test/mixed.stet](test/mixed.stet) time `add`.
 - **That stamped fragments stay quick with 65,536 events open.** [test/backlog.stet](test/backlog.stet) times it.

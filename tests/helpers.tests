@@ -1,6 +1,7 @@
 // The boards, builders and records that several files of tests use.
 
-import eventrecords { Board, BoardClock, Builder, Damage, Reading, RecordView }
+import eventrecords { Board, BoardClock, Builder, Damage, Placed, Reading, RecordView, Rejection }
+import random { Rng }
 
 pub const pulse = Reading { channel: 5, charge: 120, time: 9000 }
 
@@ -13,6 +14,20 @@ pub fn builder_with(events: [(u64, u64)], boards: [Board] = [clocked, plain]) ->
   var builder = Builder.new(boards)
   for (event, time) in events { builder.open(event, time) }
   builder
+}
+
+pub fn any_readings(edit rng: Rng, most: Size) -> List<Reading> {
+  List.filled_by(rng.below(most + 1), _ => Reading {
+    channel: u16.wrap(rng.next()),
+    charge: u16.wrap(rng.next()),
+    time: u32.wrap(rng.next()),
+  })
+}
+
+pub type Outcome = placed(Placed) | rejected(Rejection)
+
+pub fn outcome_of(edit builder: Builder, bytes: [u8]) -> Outcome {
+  :placed(builder.add(bytes) catch reason { return :rejected(reason) })
 }
 
 // Returns the saved bytes of an event in which these fragments landed, in this order.

@@ -2,7 +2,8 @@
 // has none, and each starts with a limit of 4 readings. An event's time is 1,000 times its number.
 
 import eventrecords { Builder, Fragment, Placed, Reading, Record }
-import ./helpers { builder_with, plain }
+import random
+import ./helpers { any_readings, builder_with, outcome_of, plain }
 
 fn pulses(board: u16, count: Size) -> List<Reading> {
   List.filled_by(count, index => Reading { channel: board, charge: 120, time: u32(index) })
@@ -216,4 +217,31 @@ test "a reading that's rejected doesn't stop an event from growing" {
   expect send_unstamped(edit builder, 0, 1, count: 7).event == 1
   record = try builder.finish(1)
   expect record.bytes.size == 144 and record.view().missing_boards() == [1]
+}
+
+// This doesn't use the rule for room. Only one of two builders has board 0's limit changed, and
+// board 0 keeps within both, so nothing at all should tell them apart.
+test "one board's limit changes nothing for the others, even as theirs change" (seed: u64) {
+  var rng = random.new(seed)
+  boards = [plain; 3]
+  var changed = Builder.new(boards), unchanged = Builder.new(boards)
+  for event in u64(1)..30 {
+    changed.open(event)
+    unchanged.open(event)
+    for _ in 0..8 {
+      (board, limit) = (u16(rng.below(3)), u32(rng.below(9)))
+      if rng.chance(0.5) {
+        changed.set_max_readings(board, if board == 0 { 2 + limit } else { limit })
+        if board != 0 { unchanged.set_max_readings(board, limit) }
+      } else {
+        readings = any_readings(edit rng, if board == 0 { 2 } else { 8 })
+        bytes = Fragment.encode(board, u32(event - u64(rng.below(2))), :big, readings)
+        expect outcome_of(edit changed, bytes) == outcome_of(edit unchanged, bytes)
+      }
+    }
+  }
+
+  for event in u64(1)..30 {
+    expect (try changed.finish(event)).bytes == (try unchanged.finish(event)).bytes
+  }
 }

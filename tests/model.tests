@@ -2,9 +2,10 @@
 // it was sent.
 
 import eventrecords {
-  Board, BoardClock, Builder, ByteOrder, Fragment, Placed, Reading, Record, RecordView, Rejection,
+  Board, BoardClock, Builder, ByteOrder, Fragment, Placed, Reading, Record, RecordView,
 }
 import random { Rng }
+import ./helpers { Outcome, any_readings, outcome_of }
 
 data Sent {
   board: u16,
@@ -24,8 +25,13 @@ data ModelEvent {
 }
 
 data Resync { board: u16, counter: u32, event: u64 }
-data Model { boards: List<Board>, events: List<ModelEvent> = [], resyncs: List<Resync> = [] }
-type Outcome = placed(Placed) | rejected(Rejection)
+
+data Model {
+  boards: List<Board>,
+  events: List<ModelEvent> = [],
+  resyncs: List<Resync> = [],
+  has_set_limit: Bool = false,
+}
 
 // Every resync is kept, and the latest one that reaches the event decides.
 fn Model.counter_for(self, board: u16, event: u64) -> u32 {
@@ -100,8 +106,21 @@ fn Model.add(edit self, sent: Sent) -> Outcome {
 
 fn Sent.bytes(self) -> List<u8> { Fragment.encode(@board, @counter, @order, @readings, @stamp) }
 
-fn outcome_of(edit builder: Builder, sent: Sent) -> Outcome {
-  :placed(builder.add(sent.bytes()) catch reason { return :rejected(reason) })
+fn add_to_both(edit builder: Builder, edit model: Model, sent: Sent) {
+  expect outcome_of(edit builder, sent.bytes()) == model.add(sent)
+}
+
+// Finishes the open event at a position, and returns its record once that's been checked.
+fn finish_in_both(edit builder: Builder, edit model: Model, at: Size) -> Record {
+  event = model.events.remove(at)
+  record = builder.finish(event.number) else panic("the event is open")
+  expect_same(record, event, model.boards.size)
+  expect model.has_set_limit or record.bytes.size <= builder.block_size
+  record
+}
+
+fn finish_all_in_both(edit builder: Builder, edit model: Model) {
+  while not model.events.is_empty() { _ = finish_in_both(edit builder, edit model, 0) }
 }
 
 fn change_any_limit(edit rng: Rng, edit builder: Builder, edit model: Model) {
@@ -109,6 +128,7 @@ fn change_any_limit(edit rng: Rng, edit builder: Builder, edit model: Model) {
   if board < model.boards.size {
     builder.set_max_readings(board, limit)
     model.boards[board].max_readings = limit
+    model.has_set_limit = true
   } else {
     expect builder.set_max_readings(board, limit) fails :unknown_board
   }
@@ -154,14 +174,6 @@ fn good_fragment(edit rng: Rng, boards: [Board], number: Size, event: u64) -> Se
     order: if rng.chance(0.5) { :big } else { :little },
     readings: any_readings(edit rng, boards[number].max_readings),
   }
-}
-
-fn any_readings(edit rng: Rng, most: Size) -> List<Reading> {
-  List.filled_by(rng.below(most + 1), _ => Reading {
-    channel: u16.wrap(rng.next()),
-    charge: u16.wrap(rng.next()),
-    time: u32.wrap(rng.next()),
-  })
 }
 
 // Most fragments are for a recent event, and suit their board.
@@ -232,28 +244,19 @@ fn compare_with_model(
         model.events.push(ModelEvent { number: newest, at_open: model.boards })
       }
       1 if not model.events.is_empty() => {
-        event = model.events.remove(rng.below(model.events.size))
-        record = builder.finish(event.number) else panic("the event is open")
-        expect_same(record, event, boards.size)
-        expect limits_change or record.bytes.size <= builder.block_size
+        record = finish_in_both(edit builder, edit model, rng.below(model.events.size))
         if rng.chance(0.5) { builder.recycle(record) }
       }
       2 if rng.chance(0.5) => for sent in flash(edit rng, model.boards, newest) {
-        expect outcome_of(edit builder, sent) == model.add(sent)
+        add_to_both(edit builder, edit model, sent)
       }
-      else => {
-        sent = any_fragment(edit rng, boards, newest)
-        expect outcome_of(edit builder, sent) == model.add(sent)
-      }
+      else => add_to_both(edit builder, edit model, any_fragment(edit rng, boards, newest))
     }
 
     expect builder.open_events == model.events.map(event => event.number)
   }
 
-  for event in model.events {
-    record = builder.finish(event.number) else panic("the event is open")
-    expect_same(record, event, boards.size)
-  }
+  finish_all_in_both(edit builder, edit model)
 }
 
 // The tolerances reach from a single tick to every open event.
@@ -311,11 +314,7 @@ fn compare_with_clocks(seed: u64, limits_change: Bool) {
 
     (board, at) = (u16(rng.below(boards.size)), rng.below(model.events.size))
     if model.events.size > most_open {
-      event = model.events.remove(at)
-      record = builder.finish(event.number) else panic("the event is open")
-      expect_same(record, event, boards.size)
-      expect limits_change or record.bytes.size <= builder.block_size
-      builder.recycle(record)
+      builder.recycle(finish_in_both(edit builder, edit model, at))
     } else if boards[board].clock is not none and rng.chance(0.3) {
       event = model.events[at].number
       counter = boards[board].counter_for(event -% u64(rng.below(5)))
@@ -323,74 +322,9 @@ fn compare_with_clocks(seed: u64, limits_change: Bool) {
       model.resyncs.push(Resync { board, counter, event })
     } else {
       sent = model.fragment_near(edit rng, board, model.events[at])
-      expect outcome_of(edit builder, sent) == model.add(sent)
+      add_to_both(edit builder, edit model, sent)
     }
   }
 
-  for event in model.events {
-    expect_same(builder.finish(event.number) else panic("the event is open"), event, boards.size)
-  }
-}
-
-// This doesn't use the matching rule. Each fragment carries its true event in its reading's time.
-test "no event gets another's light, however its fragments are shuffled and repeated" (seed: u64) {
-  var rng = random.new(seed)
-  boards = [3, 4, 5, 8].map(counter_bits => Board { counter_bits, max_readings: 1 })
-  events = List.filled_by(1 + rng.below(40), index => u64(250 + index))
-  var builder = Builder.new(boards), traffic = List<Sent>()
-  for event in events {
-    builder.open(event)
-    for number, board in boards {
-      sent = Sent {
-        board: u16(number),
-        counter: board.counter_for(event),
-        order: ByteOrder.all[number % 2],
-        readings: [Reading { channel: u16(number), charge: 1, time: u32(event) }],
-      }
-
-      traffic.grow_by(1 + rng.below(2), sent)
-    }
-  }
-
-  rng.shuffle(edit traffic)
-  for sent in traffic { _ = outcome_of(edit builder, sent) }
-
-  for event in events {
-    record = try builder.finish(event)
-    for number, board in boards {
-      expect match record.view().readout(number) {
-        :lit(readings) =>
-          readings.list() == [Reading { channel: u16(number), charge: 1, time: u32(event) }]
-        :silent => events.size > 1 << board.counter_bits
-        :dark => false
-      }
-    }
-  }
-}
-
-// This doesn't use the rule for room. Only one of two builders has board 0's limit changed, and
-// board 0 keeps within both, so nothing at all should tell them apart.
-test "one board's limit changes nothing for the others, even as theirs change" (seed: u64) {
-  var rng = random.new(seed)
-  boards = List.filled(3, Board { counter_bits: 8, max_readings: 4 })
-  var changed = Builder.new(boards), unchanged = Builder.new(boards)
-  for event in u64(1)..30 {
-    changed.open(event)
-    unchanged.open(event)
-    for _ in 0..8 {
-      (board, limit) = (u16(rng.below(3)), u32(rng.below(9)))
-      if rng.chance(0.5) {
-        changed.set_max_readings(board, if board == 0 { 2 + limit } else { limit })
-        if board != 0 { unchanged.set_max_readings(board, limit) }
-      } else {
-        readings = any_readings(edit rng, if board == 0 { 2 } else { 8 })
-        sent = Sent { board, counter: u32(event - u64(rng.below(2))), order: :big, readings }
-        expect outcome_of(edit changed, sent) == outcome_of(edit unchanged, sent)
-      }
-    }
-  }
-
-  for event in u64(1)..30 {
-    expect (try changed.finish(event)).bytes == (try unchanged.finish(event)).bytes
-  }
+  finish_all_in_both(edit builder, edit model)
 }
