@@ -5,17 +5,19 @@ set -eu
 
 folder=$(mktemp -d)
 trap 'rm -r "$folder"' EXIT
-stet build bench/raising.stet -o "$folder/raising"
+stet build tests/raising.stet -o "$folder/raising"
 status=0
 
 # A run may take three times its baseline's memory, and ten times its time. The shortest take a few
 # ms, so they get 100 more for a busy machine.
 is_cheap() {
-  raised=$("$folder/raising" "$1" "$2" raised) || exit
-  baseline=$("$folder/raising" "$1" "$2" baseline) || exit
-  set -- "$1 $2" $raised $baseline
-  echo "$1: $2 ms and $3 KB, against $4 ms and $5 KB"
-  [ "$2" -le $((10 * $4 + 100)) ] && [ "$3" -le $((3 * $5)) ]
+  kind=$1 number=$2
+  raised=$("$folder/raising" "$kind" "$number" raised) || exit
+  baseline=$("$folder/raising" "$kind" "$number" baseline) || exit
+  raised_ms=${raised% *} raised_kb=${raised#* }
+  baseline_ms=${baseline% *} baseline_kb=${baseline#* }
+  echo "$kind $number: $raised_ms ms and $raised_kb KB, against $baseline_ms ms and $baseline_kb KB"
+  [ "$raised_ms" -le $((10 * baseline_ms + 100)) ] && [ "$raised_kb" -le $((3 * baseline_kb)) ]
 }
 
 # Every 10 s, Linux may merge some process's pages into 16 MB of huge ones, so a run gets two tries.
