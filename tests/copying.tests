@@ -72,7 +72,7 @@ test "a recycled block is still used again after a limit is lowered and restored
   }
 }
 
-test "a recycled copy gets its room back before any payload is in it" {
+test "a recycled copy gets its capacity back before any payload is in it" {
   boards = detector(48)
   var builder = Builder.new(boards)
   builder.open(1)
@@ -82,7 +82,7 @@ test "a recycled copy gets its room back before any payload is in it" {
   _ = fill_without_allocating(edit builder, boards, 2)
 }
 
-test "a block from a smaller detector grows before any payload is in it" {
+test "a block from a smaller detector is replaced before any payload is in it" {
   boards = detector(48)
   var builder = Builder.new(boards), smaller = Builder.new(detector(1))
   smaller.open(1)
@@ -91,7 +91,7 @@ test "a block from a smaller detector grows before any payload is in it" {
   _ = fill_without_allocating(edit builder, boards, 1)
 }
 
-test "an event that's open when limits rise grows before any payload is in it" {
+test "an event that's open when limits rise gets a larger block before any payload is in it" {
   var builder = Builder.new(List.filled(48, Board { counter_bits: 8, max_readings: 2 }))
   builder.open(1)
   (boards, reserved) = (detector(48), builder.block_size)
@@ -102,7 +102,7 @@ test "an event that's open when limits rise grows before any payload is in it" {
   _ = fill_without_allocating(edit builder, boards, 1, first_board: 1)
 }
 
-test "an event that has to grow takes a recycled block that's large enough" {
+test "an event that needs a larger block takes a recycled one that's large enough" {
   var builder = Builder.new(List.filled(48, Board { counter_bits: 8, max_readings: 2 }))
   builder.open(1)
   boards = detector(48)
@@ -138,7 +138,7 @@ test "a limit that ends up lower doesn't make another board's fragment allocate"
   expect sim.bytes_allocated(() => { _ = builder.add(bytes) }) == 0
 }
 
-test "a copy of a small record leaves its block's spare room behind" {
+test "a copy of a small record leaves its block's spare capacity behind" {
   var builder = Builder.new(detector(48)), kept = List<Record>()
   builder.open(1)
   record = builder.finish(1) else panic("the event is open")
