@@ -1,7 +1,17 @@
 # eventrecords
-Assembles fragments from many readout boards into one aligned record for each event. Fragments can come in any order, with short trigger counters that wrap, and in either byte order. If a board shares the trigger's clock, its fragments are checked by their timestamps too. Each payload is copied once, into its event's block, and stays in its board's byte order. You read it through a typed view.
+This is a Stet package for collecting a detector's data. When the detector's trigger fires, that's an *event*, and each of its readout boards sends a *fragment* that describes the light it saw. The package decides which event each fragment belongs to, and assembles each event into one aligned *record* that you can save or read.
 
-Add it to a project with `stet add DIR lab/eventrecords`, where DIR is this folder.
+Fragments can come in any order, with short trigger counters that wrap, and in either byte order. Each fragment's readings are copied once, and stay in their board's byte order. You read them through a typed view.
+
+## Assembling an event
+Make a program and add the package to it, where DIR is this folder:
+
+```sh
+stet new daq tool empty
+cd daq
+stet add DIR lab/eventrecords
+```
+Put this in src/main.stet, and run it with `stet run src/main.stet`. It opens an event, adds the fragments as they arrive, and finishes the event to get its record.
 
 ```stet
 import lab/eventrecords { Board, Builder, Fragment, Reading }
@@ -42,10 +52,43 @@ board 0 saw no light
 board 1 was silent
 board 2 saw charge 120 on channel 5
 ```
-For a tank of 40 simulated boards, with a picture of each flash, run `stet build demo/main.stet -o tmp/demo && tmp/demo`.
+Board 1's counter names no open event, so its fragment is rejected. A board is *silent* if none of its fragments landed, *dark* if it reported no light, and *lit* if it sent readings. A board's first accepted fragment for an event stands, and a later one is rejected as a duplicate, even if it differs.
+
+To see a tank of 40 simulated boards, with a picture of each flash, run `stet build demo/main.stet -o tmp/demo && tmp/demo` in this folder.
+
+It's proved that each fragment lands in exactly one event or is rejected with a reason, that one which could mean two open events goes into neither, and that a record gives back what landed, with silent boards told apart from dark ones. That each payload is copied only once is tested and not proved, as are speed and memory. [What's proved](#whats-proved) and [What's only tested or checked](#whats-only-tested-or-checked) have the details and the gaps.
+
+## Calls
+| Call | What it does |
+|-|-|
+| `Builder.new(boards)` | It takes 1 to 65,536 boards, numbered from 0. Each has a counter of 1 to 32 bits, which are the low bits of the event's number, and may have a [`clock`](#clocks-and-recovering-from-a-missed-trigger). |
+| `builder.open(event, time)` | It starts an event. Numbers have to rise, and may skip, or it fails with `OutOfOrder`. Times have to rise too, and can only be left out if no board has a clock, or it fails with `BadTime`. |
+| `builder.add(bytes)` | It places a fragment, and says which event it went to and whether that's now complete. Otherwise it fails with a [`Rejection`](src/rejection.stet). |
+| `builder.place(fragment)` | It does the same, if you read your boards' headers yourself. See `Readings.from_payload`. |
+| `builder.resync(board, counter, event)` | It says that a board with a clock shows this counter for an open event, and counts on from there for every later one. That overrides its resyncs from that event on, and earlier events expect what they did. It can fail with `BadResync`. |
+| `builder.set_max_readings(board, limit)` | It [changes a board's limit](#changing-a-boards-limit) on readings, to any u32. It fails with `BadLimit` if there's no such board. |
+| `builder.max_readings(board)` | It gives a board's current limit, or none if there's no such board. |
+| `builder.block_size` | This is how many bytes of room an event needs under the current limits. An event from before a limit was lowered can have a larger record. |
+| `builder.open_events` | It lists the open events, oldest first. |
+| `builder.finish(event)` | It closes an event, complete or not, and returns its `Record`. |
+| `builder.recycle(record)` | It lets a later event use the record's memory. |
+| `record.bytes`, `record.view()` | They give the block to save or send, and a view of it. |
+| `RecordView.parse(bytes)` | It checks a [saved record](#saving-records-and-restarting-after-a-crash), and returns a view of it and the bytes after it. |
+| `view.readout(board)` | It returns `:silent`, `:dark` or `:lit(readings)`. Readings have `count()`, `get(i)`, `iter()`, `list()`, `payload` and `order`. |
+| `view.time()`, `view.stamp(board)` | They give the event's time and the stamp that landed, or none if there wasn't one. |
+| `view.missing_bitmap()`, `view.missing_boards()` | They name the silent boards, as 64-bit words or as a list. |
+
+The formats are at the top of [src/fragment.stet](src/fragment.stet), [src/readings.stet](src/readings.stet) and [src/record.stet](src/record.stet).
+
+## What's up to you
+- **Open an event before its fragments come, and keep it open while they still could.** Only open events are matched. If an unstamped fragment's own event isn't open, but one that's a whole number of counter laps away is, nothing tells them apart and it lands in that one. That event's own fragment is then rejected as a duplicate. This goes for a repeat too, so if your link can repeat a fragment a lap late, even a complete event has to stay open.
+- **Keep the open events within one lap of the shortest counter that has no clock.** Beyond that, its fragments are rejected as ambiguous, as is one whose stamp and counter both fit two events. Drop those, since adding one again after finishing one of its events would be a guess.
+- **Check an event's number and time before you open it.** After one that's far too high, `open` refuses the right ones that follow, even once that event is finished. Only a new builder gets past it, and that loses the resyncs. The events that were already open still take their fragments.
+- **Set `max_readings` to what a board can really send.** Each open event reserves `builder.block_size` bytes, which is room for every board's largest fragment. If the machine can't reserve that much, `open` runs out of memory. Raising a limit reserves nothing by itself, but an open event grows when its first readings land, so then that `add` can run out too. Once a limit has risen, a new block reserves up to a quarter more than it needs, and at most 16 MB more. Lowering one doesn't shrink open or recycled blocks.
+- **To keep many records in memory, keep copies.** A finished record still holds its whole block, however few bytes it has. `kept.push(copy record)` keeps just those bytes, and then you can recycle the original. A builder holds each recycled block until an event needs a block, and frees it then if it's too small. Recycling a copy saves nothing, since it reserves its original's whole block again.
 
 ## Clocks, and recovering from a missed trigger
-A board that misses a trigger counts one too few from then on, so by its counter alone, each of its fragments would land one event early. Give it a `BoardClock`, and its fragments have to carry a stamp. A stamp fits an event if it's within `tolerance` ticks, inclusive, of the event's time plus `delay`. Nothing in that sum wraps.
+A board that misses a trigger counts one too few from then on, so by its counter alone, each of its fragments would land one event early. If it shares the trigger's clock, give it a `BoardClock`, and its fragments have to carry a stamp. A stamp fits an event if it's within `tolerance` ticks, inclusive, of the event's time plus `delay`. Nothing in that sum wraps.
 
 A stamped fragment lands only if exactly one open event fits both its stamp and its counter. If none does, it's `:mistimed` when its stamp fits no open event, and otherwise `:out_of_step`. The builder never resyncs by itself, so it's for you to say what the board now shows:
 
@@ -118,35 +161,9 @@ fn main() {
   log.sync()
 }
 ```
-This reads the whole file into memory. It can't mend a file that has already been appended to after a torn record. There it may report damage, keep the torn record with its wrong readings, or take the later records for part of the torn end and cut them off.
+In a new tool, this doesn't build until package.stet grants it run.events. Add the line `may edit run.events` below `limits src/main.stet`, or let `stet needs --fix` do that.
 
-## Calls
-| Call | What it does |
-|-|-|
-| `Builder.new(boards)` | Takes 1 to 65,536 boards, numbered from 0. Each has a counter of 1 to 32 bits, which are the low bits of the event's number, and may have a `clock`. |
-| `builder.open(event, time)` | Starts an event. Numbers have to rise, and may skip, or it fails with `OutOfOrder`. Times have to rise too, and can only be left out if no board has a clock, or it fails with `BadTime`. |
-| `builder.add(bytes)` | Places a fragment, and says which event it went to and whether that's now complete. Otherwise it fails with a [`Rejection`](src/rejection.stet). |
-| `builder.place(fragment)` | The same, if you read your boards' headers yourself. See `Readings.from_payload`. |
-| `builder.resync(board, counter, event)` | Says that a board with a clock shows this counter for an open event, and counts on from there for every later one. That overrides its resyncs from that event on, and earlier events expect what they did. It can fail with `BadResync`. |
-| `builder.set_max_readings(board, limit)` | Changes a board's limit on readings, to any u32. It fails with `BadLimit` if there's no such board. |
-| `builder.max_readings(board)` | Gives a board's current limit, or none if there's no such board. |
-| `builder.block_size` | Is how many bytes of room an event needs under the current limits. An event from before a limit was lowered can have a larger record. |
-| `builder.open_events` | Lists the open events, oldest first. |
-| `builder.finish(event)` | Closes an event, complete or not, and returns its `Record`. |
-| `builder.recycle(record)` | Lets a later event use the record's memory. |
-| `record.bytes`, `record.view()` | Give the block to save or send, and a view of it. |
-| `RecordView.parse(bytes)` | Checks a saved record, and returns a view of it and the bytes after it. |
-| `view.readout(board)` | Returns `:silent`, `:dark` or `:lit(readings)`. Readings have `count()`, `get(i)`, `iter()`, `list()`, `payload` and `order`. |
-| `view.time()`, `view.stamp(board)` | Give the event's time and the stamp that landed, or none if there wasn't one. |
-| `view.missing_bitmap()`, `view.missing_boards()` | Name the silent boards, as 64-bit words or as a list. |
-
-The formats are at the top of [src/fragment.stet](src/fragment.stet), [src/readings.stet](src/readings.stet) and [src/record.stet](src/record.stet).
-
-## What's up to you
-- **Open an event before its fragments come, and keep it open while they still could.** Only open events are matched. If an unstamped fragment's own event isn't open, but one that's a whole number of counter laps away is, nothing tells them apart and it lands in that one. That event's own fragment is then rejected as a duplicate. This goes for a repeat too, so if your link can repeat a fragment a lap late, even a complete event has to stay open.
-- **Keep the open events within one lap of the shortest counter that has no clock.** Beyond that, its fragments are rejected as ambiguous, as is one whose stamp and counter both fit two events. Drop those, since adding one again after finishing one of its events would be a guess.
-- **Set `max_readings` to what a board can really send.** Each open event reserves `builder.block_size` bytes, which is room for every board's largest fragment. If the machine can't reserve that much, `open` runs out of memory. Raising a limit reserves nothing by itself, but an open event grows when its first readings land, so then that `add` can run out too. Once a limit has risen, a new block reserves up to a quarter more than it needs, and at most 16 MB more. Lowering one doesn't shrink open or recycled blocks.
-- **To keep many records in memory, keep copies.** A finished record still holds its whole block, however few bytes it has. `kept.push(copy record)` keeps just those bytes, and then you can recycle the original. A builder holds each recycled block until an event needs a block, and frees it then if it's too small. Recycling a copy saves nothing, since it reserves its original's room again.
+The recipe reads the whole file into memory. It can't mend a file that has already been appended to after a torn record. There it may report damage, keep the torn record with its wrong readings, or take the later records for part of the torn end and cut them off.
 
 ## Damage that goes unnoticed
 Neither fragments nor records have a checksum, so add your own if your link or your storage can change bytes.
@@ -156,6 +173,7 @@ Neither fragments nor records have a checksum, so add your own if your link or y
 | What changed | What you read |
 |-|-|
 | The event's number or time, a stamp or a reading | The wrong value |
+| The record's kind, from "EVR1" to "EVT2", or back if its time is 0 | A time of 0 where there was none, or the reverse |
 | A board's state, from 1 to 2 or back | Its readings in the wrong byte order. A dark board is still dark. |
 | The flag that says whether a board that reported has a stamp | A stamp of 0 where there was none, or the reverse |
 | An odd count, up by one | An extra reading of all zeros, which was padding |
@@ -176,7 +194,7 @@ Assembling, whether by `add` or by `place`:
 - A fragment parses exactly if it has a byte order mark and the length that its header gives. Its board, counter, stamp and payload are the bytes that the format says, in its own byte order. What `Fragment.encode` writes parses back to what it was given.
 - A fragment is accepted exactly if it parses, suits its board, matches just one open event, is its board's first for that event, and has room there. It fills that one place, and changes no other fragment.
 - A fragment suits its board if it's within the board's limits, and has a stamp exactly if the board has a clock. It matches an event if it has the counter that's expected of its board for that event, and its stamp, if it has one, fits the event's time.
-- A rejected fragment changes nothing, and the reason that's given is its first fault, in the order that NOTES.md lists. `:out_of_step` names an event exactly if that's the only open one that the stamp fits.
+- A rejected fragment changes nothing, and the reason that's given is its first fault, in the order that [NOTES.md](NOTES.md#other-rules) lists. `:out_of_step` names an event exactly if that's the only open one that the stamp fits.
 - `is_complete` is true exactly if every board has reported for that event.
 - An event starts with every board missing. Opening or finishing one doesn't disturb the others, and one that's finished is never open again. An event and its accepted fragments only leave a builder by `finish`.
 - `open` fails exactly if the number doesn't rise, a time is needed and missing, or the time doesn't rise. It gives the first of those reasons, with the last number or time, and changes nothing.
@@ -204,12 +222,12 @@ No fragment, time, resync, limit or saved record can make the package panic.
 ## What's only tested or checked
 - **That a payload is copied once.** The proofs show that an event's room is enough, and only grows while it has no payload, but don't see memory. [tests/copying.tests](tests/copying.tests) checks that `open` reserves it, that `add` and `finish` then allocate nothing, and that a recycled block is used again. After a limit is raised, it checks that an open event gets a larger block at its first readings, and never later. Nothing but the benchmark would notice a second copy within the block.
 - **That one board's limit changes no later answer for the others.** The proof covers only the moment of the change. [tests/limits.tests](tests/limits.tests) compares whole runs in which that board's fragments keep within both its old and new limits. If they don't, the rule can fail: whether one of them lands can decide whether its event is complete, and whether another board's fragment is rejected there as `:no_room`.
-- **That raising a limit doesn't make unused room resident.** [test/raising.sh](test/raising.sh) compares the memory and time of chosen and drawn runs with runs that have no block to replace. Their limits start at 1,024 or more. See [Memory](#memory) for what it leaves out.
+- **That raising a limit doesn't make unused room resident, while the allocator isn't on huge pages.** [test/raising.sh](test/raising.sh) compares the memory and time of chosen and drawn runs with runs that have no block to replace. Their limits start at 1,024 or more. See [Memory](#memory) for what it leaves out.
 - **That neither skipping event numbers nor a short counter with a clock slows the boards without one.** It's proved that, if any board has no clock, events are only stored together if such a board can't tell them apart. [test/skipping.stet](test/skipping.stet) and [test/mixed.stet](test/mixed.stet) time `add`.
 - **That stamped fragments stay quick with 65,536 events open.** [test/backlog.stet](test/backlog.stet) times it.
 - **That resyncs don't pile up in memory.** It's proved that just after a resync, the board keeps at most two for each open event, and one more. The bytes were only measured by hand, over 30 million resyncs.
 - **That an event without a time has the bytes that it always had.** [tests/clocks.tests](tests/clocks.tests) writes and reads a record from before there were times.
-- **The table of unnoticed damage.** [tests/damage.tests](tests/damage.tests) tries every change to one byte of sample records with and without stamps, and other numbers of boards. The table isn't proved to be complete.
+- **The table of unnoticed damage.** [tests/damage.tests](tests/damage.tests) tries every change to one byte of sample records with and without stamps, and other numbers of boards. [tests/files.tests](tests/files.tests) changes "EVR1" to "EVT2". The table isn't proved to be complete.
 - **That a writer that restarts keeps just its whole records.** [tests/files.tests](tests/files.tests) tries the recipe with a crash at every byte of sample files, and with a bit flipped in each.
 - **Which `Damage` a record gets,** beyond what's proved above. Most messages' wording isn't tested.
 
@@ -237,7 +255,7 @@ A stamped fragment's event is found by binary search. With 48 boards, 65,536 eve
 - `finish` also shifts the numbers of the open events that this shortest counter can't tell from its own. With a 1-bit counter and 65,536 open, that makes it about a third slower.
 
 ## Memory
-A block's unused room is reserved but never written, so it doesn't take up resident memory. A block that's too small for a raised limit is replaced, and none of its room is copied. With 48 boards that each send 4 readings, and records recycled, these are the peaks:
+A block's unused room is reserved but never written, so it doesn't take up resident memory. A block that's too small for a raised limit is replaced, and none of its unused memory is copied. With 48 boards that each send 4 readings, and records recycled, these are the peaks:
 
 | Limits | Events open | Board 0's new limit | Raised before any open | With them open | Between two such backlogs |
 |-:|-:|-:|-:|-:|-:|
@@ -247,3 +265,12 @@ A block's unused room is reserved but never written, so it doesn't take up resid
 Stet's allocator can add to that in two ways:
 - **It may keep the pages that replaced blocks had used.** So each time that a backlog's blocks are outgrown, it can cost up to that backlog's memory again, as in the last column. Blocks grow in steps of an eighth to a quarter, so a limit that creeps up seldom outgrows them.
 - **It may switch to huge pages, and then unused room does become resident,** up to about 2 MB of each block. A program without tasks does that once its heap is past 32 MB and half used, whether by your own data or by a backlog with small limits. With limits of 4, a backlog of 16,384 and then another with board 0's limit at 8,196, the peak was 1.4 GB. With transparent huge pages turned off for the process, it was 159 MB.
+
+A package can't turn huge pages off, but on Linux you can. A process that calls `prctl(PR_SET_THP_DISABLE, 1, 0, 0, 0)` turns them off for itself and for the programs that it starts. This does that, and then runs your program, which here is tmp/main:
+
+```sh
+python3 -c 'import ctypes, os, sys
+assert ctypes.CDLL(None).prctl(41, 1, 0, 0, 0) == 0  # 41 is PR_SET_THP_DISABLE.
+os.execvp(sys.argv[1], sys.argv[1:])' tmp/main
+```
+To turn them off for the whole machine until it restarts, write `never` to /sys/kernel/mm/transparent_hugepage/enabled as root.
