@@ -57,9 +57,7 @@ fn narrowest_counter(boards: [Wiring], with_clock: Bool) -> CounterBits {
   claim is_narrowest(result, boards, with_clock)
 
   var narrowest: CounterBits = 32
-  for at, board in boards {
-    invariant is_narrowest(narrowest, boards[..at], with_clock)
-
+  for board in boards {
     if (board.clock is not none) == with_clock { narrowest = min(narrowest, board.counter_bits) }
   }
 

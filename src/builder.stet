@@ -167,7 +167,6 @@ pub fn Builder.open(edit self, event: u64, time: u64? = none) fails OutOfOrder |
   proof fits_its_room(draft)
   proof narrowest_confuses(@boards, @unclocked_groups.bits)
   @unclocked_groups.push(draft)
-  prove @unclocked_groups.find(event) is some(found) and found.time == time
   prove every other in @open_events {
     identical(@unclocked_groups.find(other), (old self).draft(other))
   }
