@@ -247,7 +247,7 @@ Those recycle their records. With 25 MB blocks that are mostly empty, it's 25 ti
 
 Within one lap of the shortest counter that has no clock, adding an unstamped fragment doesn't search the other open events, however short the counters with clocks are. With 48 boards, a 1-bit counter on the one with a clock and 65,536 events open, adding a reading from every board for each took 0.2 s. `finish` takes time in proportion to how many newer events are open, which is about 10 µs for 65,536.
 
-`set_max_readings` takes time in proportion to the number of boards, however many events are open: about 0.1 µs for 48 boards, and 20 µs for 65,536. If an event was open when a limit rose, the `add` of its first readings may move it to a larger block. With 48 boards, that took about 0.5 µs with small limits, and 4 µs with 25 MB blocks.
+`set_max_readings` copies the list of limits if an open event shares it, however many events are open. That takes at most about 0.1 µs for 48 boards, and 20 µs for 65,536. If an event was open when a limit rose, the `add` of its first readings may move it to a larger block. With 48 boards, that took about 0.5 µs with small limits, and 4 µs with 25 MB blocks.
 
 A stamped fragment's event is found by binary search. With 48 boards, 65,536 events open and fragments in order, `add` took about 200 ns, and 300 ns with every board resynced at every event. Fully shuffled, it took 1.3 µs. Three things are slower:
 - Each of the board's resyncs among the events that one stamp fits adds about 40 ns. That only tells if the tolerance spans hundreds of them.

@@ -26,8 +26,8 @@ pub fn Room.new(take limits: List<u32>, with_stamps: Bool) -> Room {
 pub fn Room.set_limit(edit self, board: u16, limit: u32) {
   require board < @limits.size
 
+  @size += padded_size(limit) - padded_size(@limits[board])
   @limits[board] = limit
-  @size = largest_record(@limits, @with_stamps)
 }
 
 // Whether this many readings fit in a board's own share of the room, counting its padding.
@@ -69,8 +69,10 @@ fn largest_record(limits: [u32], with_stamps: Bool) -> Size {
   for board, count in limits {
     invariant size == start + limits[..board].sum(room_for)
 
-    size += (Int(count) * reading_size).round_up(alignment)
+    size += padded_size(count)
   }
 
   size
 }
+
+fn padded_size(count: u32) -> Size { (Int(count) * reading_size).round_up(alignment) }
